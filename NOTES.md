@@ -1,0 +1,17 @@
+# Notes
+
+## Open questions
+- SPEC.md doesn't say what a loop of selections is worth. Here, whoever asks for it gets the failure
+  `:depends_on_itself`, whether or not a collection came first, and the rest of the heap still works.
+- SPEC.md doesn't say which list operations it wants. The package has enough to build, change, join
+  and split an endless list, and a program can postpone a computation of its own.
+
+## Rules that must always hold
+1. My playlist gives exactly the same items, whenever collections happen.
+2. A collection never runs my postponed work. It only performs a selection whose pair is already
+   computed.
+3. A chain of selections that loops back on itself never hangs a collection.
+4. Tracks that I've played don't stay alive. After a collection, no finished placeholder is left,
+   and no waiting selection whose pair is ready, however long the chain.
+5. Nothing is computed before I need it, and nothing is computed twice.
+6. The report tells me the truth about how small the live heap is.
