@@ -1,0 +1,35 @@
+// What the heap is made of. Every cell is the same size, which is 16 bytes if the items are Ints.
+
+// A cell's position in the heap. A collection changes it, so none is kept outside the heap's roots.
+pub type Address = u32
+
+pub type Side = first | second
+
+pub type Problem = depends_on_itself | not_defined | not_an_item | not_a_list | not_a_pair
+
+// A computation that has been postponed, with its inputs.
+pub type Work = | select(Side, Address)
+
+pub type Cell<Item: Owned> =
+  // A computed value. Its parts may still be postponed.
+  | item(Item)
+  | empty
+  | cons(Address, Address)
+  | pair(Address, Address)
+  // A placeholder, at each stage of its life. A finished one only points to its result.
+  | postponed(Work)
+  | running(Work)
+  | finished(Address)
+  | failed(Problem)
+  // The collector's marks, which are only ever in the space that it's leaving.
+  | moved(Address)
+
+// Adds a cell at the end of a space.
+pub inline fn allocate<Item: Owned>(
+  edit cells: List<Cell<Item>>,
+  take cell: Cell<Item>,
+) -> Address {
+  address = u32.of(cells.size) else panic("the heap has more than 2^32 cells")
+  cells.push(cell)
+  address
+}
