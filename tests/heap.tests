@@ -1,0 +1,70 @@
+import lazyheap { LazyHeap, Pace, Report }
+import ./helpers { live_cells, paces, play, play_all }
+
+test "a list gives back its items" (items: List<Int>) {
+  var heap = LazyHeap<Int>.new(each(paces))
+  list = heap.list(items)
+  expect play_all(edit heap, list) == items
+}
+
+test "items can own memory" {
+  var heap = LazyHeap<Text>.new(each(paces))
+  var list = heap.cons(heap.item("Blue in Green"), heap.list(["So What"]))
+  expect heap.next(edit list) == "Blue in Green"
+  heap.collect()
+  expect heap.next(edit list) == "So What"
+  expect heap.next(edit list) is none and heap.next(edit list) is none
+}
+
+test "each handle has its own place in a list, and keeps what's ahead of it" {
+  var heap = LazyHeap<Int>.new(each(paces))
+  var ahead = heap.list([1, 2, 3])
+  behind = heap.share(ahead)
+  expect play(edit heap, edit ahead, 2) == [1, 2]
+  expect live_cells(edit heap) == 7
+  expect play_all(edit heap, behind) == [1, 2, 3]
+  expect live_cells(edit heap) == 3
+  heap.release(ahead)
+  expect live_cells(edit heap) == 0
+}
+
+test "a value of the wrong kind is refused" {
+  var heap = LazyHeap<Int>.new(each(paces))
+  var item = heap.item(1), nested = heap.cons(heap.empty(), heap.empty())
+  expect heap.get(item) == 1
+  expect heap.next(edit item) fails :not_a_list
+  expect heap.get(nested) fails :not_an_item
+  expect heap.next(edit nested) fails :not_an_item
+  expect heap.next(edit nested) fails :not_an_item
+}
+
+test "the report counts cells, collections and handles" {
+  var heap = LazyHeap<Int>.new(:manual)
+  var list = heap.list([1, 2, 3])
+  heap.collect()
+  _ = play(edit heap, edit list, 2)
+  heap.collect()
+  _ = heap.pair(heap.item(1), heap.empty())
+  expect heap.report() == Report {
+    collections: 2,
+    live_cells: 3,
+    peak_live_cells: 7,
+    used_cells: 6,
+    allocated_cells: 10,
+    handles: 2,
+  }
+}
+
+test "each pace collects when it says" {
+  (pace, collections) = each((Pace.manual, 0), (Pace.automatic, 2), (Pace.every(1000), 20))
+  var heap = LazyHeap<Int>.new(pace)
+  for n in 0..20_000 { heap.release(heap.item(n)) }
+  expect heap.report().collections == collections
+}
+
+test "the automatic pace collects less often as the live heap grows" {
+  var heap = LazyHeap<Int>.new()
+  var list = heap.empty()
+  for n in 0..100_000 { list = heap.cons(heap.item(n), list) }
+  expect heap.report().collections == 3
+}

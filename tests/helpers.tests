@@ -1,0 +1,22 @@
+import lazyheap { Lazy, LazyHeap, Pace }
+
+pub const paces: List<Pace> = [:manual, :automatic, :every(0), :every(1), :every(7)]
+
+// Takes up to count items from the front of a list.
+pub fn play(edit heap: LazyHeap<Int>, edit list: Lazy, count: Int) -> List<Int> {
+  var items = List<Int>()
+  while items.size < count and heap.next(edit list) is some(item) { items.push(item) }
+  items
+}
+
+pub fn play_all(edit heap: LazyHeap<Int>, take list: Lazy) -> List<Int> {
+  var rest = list
+  items = play(edit heap, edit rest, Int.max_value())
+  heap.release(rest)
+  items
+}
+
+pub fn live_cells(edit heap: LazyHeap<Int>) -> Int {
+  heap.collect()
+  heap.report().live_cells
+}
