@@ -3,6 +3,8 @@
 
 pub module
 
+part evaluate
+
 import ./core/cells { Address, Cell, allocate }
 import ./core/collector { Collection }
 import ./core/roots { Roots }
@@ -12,6 +14,9 @@ pub type Problem = cells.Problem
 // A handle to a value that may not have been computed yet. It keeps that value alive until it's
 // given to a method that takes it, or released. Use it only with the heap that it came from.
 pub unique type Lazy { slot: u32 }
+
+// The right to say what a declared value is.
+pub unique type Definition { placeholder: Lazy } must finish
 
 // When the heap collects by itself. `every(n)` collects whenever n more cells have been allocated,
 // and `every(0)` at each step, which is slow but suits a test.
@@ -37,6 +42,8 @@ pub unique type LazyHeap<Item: Owned + Copy> {
   cells: List<Cell<Item>>,
   spare: List<Cell<Item>>,
   roots: Roots,
+  // The running placeholders. Each is waiting for the next.
+  stack: List<Address>,
   pace: Pace,
   // A collection is due once there are this many cells.
   limit: Int,
@@ -46,7 +53,7 @@ pub unique type LazyHeap<Item: Owned + Copy> {
 
 pub fn LazyHeap.new(pace: Pace = :automatic) -> LazyHeap<Item> {
   limit = next_limit(pace, live_cells: 0, root_count: 0)
-  LazyHeap { cells: [], spare: [], roots: Roots.new(), pace, limit, totals: Report {} }
+  LazyHeap { cells: [], spare: [], roots: Roots.new(), stack: [], pace, limit, totals: Report {} }
 }
 
 pub fn LazyHeap.item(edit self, take item: Item) -> Lazy { @hold_new(:item(item)) }
@@ -72,28 +79,78 @@ pub fn LazyHeap.pair(edit self, take first: Lazy, take second: Lazy) -> Lazy {
   @hold_new(:pair(@give_up(first), @give_up(second)))
 }
 
+// Selects a pair's first half, without computing the pair. Once something else has computed it, the
+// next collection performs the selection, and this stops keeping the other half alive.
+pub fn LazyHeap.first(edit self, take pair: Lazy) -> Lazy {
+  @hold_new(:postponed(:select(:first, @give_up(pair))))
+}
+
+pub fn LazyHeap.second(edit self, take pair: Lazy) -> Lazy {
+  @hold_new(:postponed(:select(:second, @give_up(pair))))
+}
+
+// Selects both halves of a pair, without computing it.
+pub fn LazyHeap.halves(edit self, take pair: Lazy) -> (Lazy, Lazy) {
+  first = @first(@share(pair))
+  (first, @second(pair))
+}
+
+// Returns a value that will be defined later, so that its definition can refer to it.
+pub fn LazyHeap.declare(edit self) -> (Lazy, Definition) {
+  placeholder = @hold_new(:undefined)
+  (@share(placeholder), Definition { placeholder })
+}
+
+pub fn LazyHeap.define(edit self, take definition: Definition, take value: Lazy) {
+  Definition { placeholder } = take definition
+  @point(@give_up(placeholder), @give_up(value))
+}
+
 // Returns a second handle to the same value, which is still only computed once.
 pub fn LazyHeap.share(edit self, value: Lazy) -> Lazy { @hold(@roots.get(value.slot)) }
 
 pub fn LazyHeap.release(edit self, take value: Lazy) { _ = @give_up(value) }
 
-// Returns a value that's an item.
+// Computes a value that's an item, and returns it.
 pub fn LazyHeap.get(edit self, value: Lazy) -> Item fails Problem {
-  :item(item) = @cells[@roots.get(value.slot)] else fail Problem.not_an_item
-  item
+  loop {
+    at = @follow(@roots.get(value.slot))
+    if @cells[at] is :item(item) { return item }
+    @compute(at, :not_an_item)
+  }
 }
 
-// Returns a list's first item and moves the handle past it, or returns none at the list's end. If
-// it fails, the handle stays where it was.
+// Computes a list's first item, moves the handle past it and returns it, or returns none at the
+// list's end. If it fails, the handle stays where it was.
 pub fn LazyHeap.next(edit self, edit list: Lazy) -> Item? fails Problem {
-  match @cells[@roots.get(list.slot)] {
-    :empty => none
-    :cons(head, tail) => {
-      :item(item) = @cells[head] else fail Problem.not_an_item
+  loop {
+    (head, tail) = try @open(list)
+    at = @follow(head)
+    if @cells[at] is :item(item) {
       @roots.set(list.slot, tail)
-      item
+      return item
     }
-    else => fail Problem.not_a_list
+
+    @compute(at, :not_an_item)
+  }
+}
+
+// Does the same for a list of lists or pairs. What it returns may not be computed yet.
+pub fn LazyHeap.next_lazy(edit self, edit list: Lazy) -> Lazy? fails Problem {
+  (head, tail) = try @open(list)
+  @roots.set(list.slot, tail)
+  @hold(head)
+}
+
+// Computes a list's first cell, and returns its head and tail, or none if the list is empty.
+inline fn LazyHeap.open(edit self, list: Lazy) -> (Address, Address)? fails Problem {
+  loop {
+    at = @follow(@roots.get(list.slot))
+    match @cells[at] {
+      :empty => return none
+      :cons(head, tail) => return (head, tail)
+      else => @compute(at, :not_a_list)
+    }
   }
 }
 
@@ -102,6 +159,7 @@ pub fn LazyHeap.collect(edit self) {
   @totals = @report()
   var collection = Collection.new(@cells.take(), @spare.take())
   @roots.relocate(address => collection.keep(address))
+  for edit address in @stack { address = collection.keep(address) }
   collected = collection.finish()
   @cells = take collected.live
   @spare = take collected.spare

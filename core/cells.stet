@@ -5,7 +5,23 @@ pub type Address = u32
 
 pub type Side = first | second
 
+pub inline fn Side.of(self, first: Address, second: Address) -> Address {
+  if self is :first { first } else { second }
+}
+
 pub type Problem = depends_on_itself | not_defined | not_an_item | not_a_list | not_a_pair
+
+pub Problem is Shown {
+  fn text(self) -> Text {
+    match self {
+      :depends_on_itself => "a value is needed in order to compute itself"
+      :not_defined => "a value was needed before it was defined"
+      :not_an_item => "an item was needed, but the value is a list or a pair"
+      :not_a_list => "a list was needed, but the value is an item or a pair"
+      :not_a_pair => "a pair was needed, but the value is an item or a list"
+    }
+  }
+}
 
 // A computation that has been postponed, with its inputs.
 pub type Work = | select(Side, Address)
@@ -17,6 +33,7 @@ pub type Cell<Item: Owned> =
   | cons(Address, Address)
   | pair(Address, Address)
   // A placeholder, at each stage of its life. A finished one only points to its result.
+  | undefined
   | postponed(Work)
   | running(Work)
   | finished(Address)

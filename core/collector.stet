@@ -41,7 +41,7 @@ pub fn Collection.finish(take self) -> Collected<Item> {
 // Keeps the cells that a copied cell refers to, and gives it their new addresses.
 inline fn Collection.keep_parts(edit self, at: Int) {
   match @to[at] {
-    :item(_) | :empty | :failed(_) => {}
+    :item(_) | :empty | :undefined | :failed(_) => {}
     :cons(head, tail) => @to[at] = :cons(@keep(head), @keep(tail))
     :pair(first, second) => @to[at] = :pair(@keep(first), @keep(second))
     :postponed(work) => @to[at] = :postponed(@keep_inputs(work))
