@@ -30,6 +30,8 @@ pub data Report {
   // The cells in the heap now, garbage included, and all that were ever allocated.
   used_cells: Int = 0,
   allocated_cells: Int = 0,
+  // The finished placeholders that collections have skipped.
+  placeholders_skipped: Int = 0,
   // The handles that haven't been given back. If this keeps growing, some are being dropped.
   handles: Int = 0,
 }
@@ -165,6 +167,7 @@ pub fn LazyHeap.collect(edit self) {
   @spare = take collected.spare
 
   @totals.collections += 1
+  @totals.placeholders_skipped += collected.placeholders_skipped
   @totals.live_cells = @cells.size
   @totals.peak_live_cells = max(@totals.peak_live_cells, @cells.size)
   @limit = next_limit(@pace, @cells.size, @roots.slot_count())

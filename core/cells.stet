@@ -40,6 +40,9 @@ pub type Cell<Item: Owned> =
   | failed(Problem)
   // The collector's marks, which are only ever in the space that it's leaving.
   | moved(Address)
+  // A placeholder whose result the collector is looking for, and one whose result it has found.
+  | passing
+  | bypassed(Address)
 
 // Adds a cell at the end of a space.
 pub inline fn allocate<Item: Owned>(

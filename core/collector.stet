@@ -1,12 +1,23 @@
 // Cheney's copying collector. It copies what the roots can reach into a new space, so its time
-// depends on what's alive and not on the garbage, and it doesn't recurse.
+// depends on what's alive and not on the garbage, and it doesn't recurse. Before it copies a cell
+// it looks past finished placeholders, so those are never copied.
 
 import ./cells { Address, Cell, Work, allocate }
 
 // One collection. The caller passes each of its roots to keep, and then calls finish.
-pub type Collection<Item: Owned> { from: List<Cell<Item>>, to: List<Cell<Item>> }
+pub type Collection<Item: Owned> {
+  from: List<Cell<Item>>,
+  to: List<Cell<Item>>,
+  // The cells that settle has marked and has yet to come back to.
+  trail: List<Address> = [],
+  placeholders_skipped: Int = 0,
+}
 
-pub data Collected<Item: Owned> { live: List<Cell<Item>>, spare: List<Cell<Item>> }
+pub data Collected<Item: Owned> {
+  live: List<Cell<Item>>,
+  spare: List<Cell<Item>>,
+  placeholders_skipped: Int,
+}
 
 // The spare space is an empty one from the last collection, whose memory is used again.
 pub fn Collection.new(
@@ -18,10 +29,40 @@ pub fn Collection.new(
   Collection { from, to: spare }
 }
 
-// Copies a cell unless it has been copied already, and returns its new address.
+// Copies the value at an address unless it has been copied already, and returns its new address.
 pub fn Collection.keep(edit self, address: Address) -> Address {
-  if @from[address] is :moved(new_address) { return new_address }
-  allocate(edit @to, replace(edit @from[address], :moved(u32(@to.size))))
+  at = if @from[address] is :finished(_) | :bypassed(_) { @settle(address) } else { address }
+  if @from[at] is :moved(new_address) { return new_address }
+  allocate(edit @to, replace(edit @from[at], :moved(u32(@to.size))))
+}
+
+// Returns the cell of the old space that stands for the value at an address. Each cell on the way
+// is marked before it's followed, and is never followed again, so a loop can't hang this, and all
+// of a collection's calls together take linear time.
+fn Collection.settle(edit self, start: Address) -> Address {
+  var at = start
+  loop {
+    match @from[at] {
+      :finished(target) => {
+        @placeholders_skipped += 1
+        @from[at] = :passing
+        @trail.push(at)
+        at = target
+        continue
+      }
+      :bypassed(end) => at = end
+      // The way to this cell's result has led back to it.
+      :passing => @from[at] = :failed(:depends_on_itself)
+      else => {}
+    }
+
+    // Nothing more can be done for the cell at `at`, so it's what the last one on the trail needed.
+    last = @trail.pop() else return at
+    match @from[last] {
+      :passing => @from[last] = :bypassed(at)
+      else => at = last
+    }
+  }
 }
 
 // Copies all that the kept cells can reach.
@@ -32,10 +73,10 @@ pub fn Collection.finish(take self) -> Collected<Item> {
     scanned += 1
   }
 
-  Collection { from, to } = take collection
+  Collection { from, to, placeholders_skipped, .. } = take collection
   var spare = from
   spare.clear()
-  Collected { live: to, spare }
+  Collected { live: to, spare, placeholders_skipped }
 }
 
 // Keeps the cells that a copied cell refers to, and gives it their new addresses.
@@ -46,8 +87,8 @@ inline fn Collection.keep_parts(edit self, at: Int) {
     :pair(first, second) => @to[at] = :pair(@keep(first), @keep(second))
     :postponed(work) => @to[at] = :postponed(@keep_inputs(work))
     :running(work) => @to[at] = :running(@keep_inputs(work))
-    :finished(result_at) => @to[at] = :finished(@keep(result_at))
-    :moved(_) => panic("a mark was copied")
+    :finished(_) | :moved(_) | :passing | :bypassed(_) =>
+      panic("this cell should have been skipped")
   }
 }
 

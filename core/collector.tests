@@ -24,3 +24,13 @@ test "a heap with no roots is emptied" {
   (live, _) = collect([:item(7), :cons(0, 1)], [])
   expect live.is_empty()
 }
+
+test "finished placeholders are skipped, from a root or from another cell" {
+  (live, roots) = collect([:item(7), :finished(0), :finished(1), :pair(2, 1), :finished(3)], [4, 2])
+  expect live == [:pair(1, 1), :item(7)] and roots == [0, 1]
+}
+
+test "a loop of placeholders becomes a failure" {
+  (live, roots) = collect([:finished(1), :finished(2), :finished(1)], [0, 2])
+  expect live == [:failed(:depends_on_itself)] and roots == [0, 0]
+}

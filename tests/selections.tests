@@ -81,3 +81,10 @@ test "a long loop needs no deep recursion" {
   if each(false, true) { heap.collect() }
   expect heap.get(looped) fails :depends_on_itself
 }
+
+test "a selection that has been computed leaves nothing behind" {
+  var heap = LazyHeap<Int>.new(:manual)
+  selection = heap.first(heap.pair(heap.item(1), heap.list([2, 3])))
+  expect heap.get(selection) == 1
+  expect live_cells(edit heap) == 1 and heap.report().placeholders_skipped == 1
+}
