@@ -30,7 +30,8 @@ pub data Report {
   // The cells in the heap now, garbage included, and all that were ever allocated.
   used_cells: Int = 0,
   allocated_cells: Int = 0,
-  // The finished placeholders that collections have skipped.
+  // What collections have done in passing.
+  selections_performed: Int = 0,
   placeholders_skipped: Int = 0,
   // The handles that haven't been given back. If this keeps growing, some are being dropped.
   handles: Int = 0,
@@ -47,15 +48,26 @@ pub unique type LazyHeap<Item: Owned + Copy> {
   // The running placeholders. Each is waiting for the next.
   stack: List<Address>,
   pace: Pace,
+  performs_selections: Bool,
   // A collection is due once there are this many cells.
   limit: Int,
   // The figures as of the last collection.
   totals: Report,
 }
 
-pub fn LazyHeap.new(pace: Pace = :automatic) -> LazyHeap<Item> {
+// Turn performs_selections off only to measure what it saves.
+pub fn LazyHeap.new(pace: Pace = :automatic, performs_selections: Bool = true) -> LazyHeap<Item> {
   limit = next_limit(pace, live_cells: 0, root_count: 0)
-  LazyHeap { cells: [], spare: [], roots: Roots.new(), stack: [], pace, limit, totals: Report {} }
+  LazyHeap {
+    cells: [],
+    spare: [],
+    roots: Roots.new(),
+    stack: [],
+    pace,
+    performs_selections,
+    limit,
+    totals: Report {},
+  }
 }
 
 pub fn LazyHeap.item(edit self, take item: Item) -> Lazy { @hold_new(:item(item)) }
@@ -159,7 +171,7 @@ inline fn LazyHeap.open(edit self, list: Lazy) -> (Address, Address)? fails Prob
 // Collects now, whatever the pace.
 pub fn LazyHeap.collect(edit self) {
   @totals = @report()
-  var collection = Collection.new(@cells.take(), @spare.take())
+  var collection = Collection.new(@cells.take(), @spare.take(), @performs_selections)
   @roots.relocate(address => collection.keep(address))
   for edit address in @stack { address = collection.keep(address) }
   collected = collection.finish()
@@ -167,6 +179,7 @@ pub fn LazyHeap.collect(edit self) {
   @spare = take collected.spare
 
   @totals.collections += 1
+  @totals.selections_performed += collected.selections_performed
   @totals.placeholders_skipped += collected.placeholders_skipped
   @totals.live_cells = @cells.size
   @totals.peak_live_cells = max(@totals.peak_live_cells, @cells.size)

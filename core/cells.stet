@@ -40,6 +40,10 @@ pub type Cell<Item: Owned> =
   | failed(Problem)
   // The collector's marks, which are only ever in the space that it's leaving.
   | moved(Address)
+  // A pair's new address and its halves' old ones, for the selections that are reached later.
+  | moved_pair(Address, Address, Address)
+  // A selection whose source the collector is looking at, or has found isn't a computed pair.
+  | waiting(Side, Address)
   // A placeholder whose result the collector is looking for, and one whose result it has found.
   | passing
   | bypassed(Address)

@@ -1,39 +1,63 @@
 // Cheney's copying collector. It copies what the roots can reach into a new space, so its time
-// depends on what's alive and not on the garbage, and it doesn't recurse. Before it copies a cell
-// it looks past finished placeholders, so those are never copied.
+// depends on what's alive and not on the garbage, and it doesn't recurse.
+//
+// Before it copies a cell, it looks past finished placeholders and performs the selections whose
+// pairs are computed, as in Wadler's "Fixing some space leaks with a garbage collector". It knows
+// nothing of the evaluator or of the program's functions, so it has no way to run other work.
 
-import ./cells { Address, Cell, Work, allocate }
+import ./cells { Address, Cell, Side, Work }
 
 // One collection. The caller passes each of its roots to keep, and then calls finish.
 pub type Collection<Item: Owned> {
   from: List<Cell<Item>>,
   to: List<Cell<Item>>,
+  performs_selections: Bool,
   // The cells that settle has marked and has yet to come back to.
   trail: List<Address> = [],
   placeholders_skipped: Int = 0,
+  selections_performed: Int = 0,
 }
 
 pub data Collected<Item: Owned> {
   live: List<Cell<Item>>,
   spare: List<Cell<Item>>,
   placeholders_skipped: Int,
+  selections_performed: Int,
 }
 
 // The spare space is an empty one from the last collection, whose memory is used again.
 pub fn Collection.new(
   take from: List<Cell<Item>>,
   take spare: List<Cell<Item>>,
+  performs_selections: Bool,
 ) -> Collection<Item> {
   require spare.is_empty()
 
-  Collection { from, to: spare }
+  Collection { from, to: spare, performs_selections }
 }
 
 // Copies the value at an address unless it has been copied already, and returns its new address.
 pub fn Collection.keep(edit self, address: Address) -> Address {
-  at = if @from[address] is :finished(_) | :bypassed(_) { @settle(address) } else { address }
-  if @from[at] is :moved(new_address) { return new_address }
-  allocate(edit @to, replace(edit @from[at], :moved(u32(@to.size))))
+  at = match @from[address] {
+    :finished(_) | :bypassed(_) | :postponed(:select(_, _)) => @settle(address)
+    else => address
+  }
+
+  new_address = u32(@to.size)
+  match @from[at] {
+    :moved(earlier) | :moved_pair(earlier, _, _) => return earlier
+    :pair(first, second) => {
+      @to.push(:pair(first, second))
+      @from[at] = :moved_pair(new_address, first, second)
+    }
+    :waiting(side, source) => {
+      @to.push(:postponed(:select(side, source)))
+      @from[at] = :moved(new_address)
+    }
+    else => @to.push(replace(edit @from[at], :moved(new_address)))
+  }
+
+  new_address
 }
 
 // Returns the cell of the old space that stands for the value at an address. Each cell on the way
@@ -50,6 +74,12 @@ fn Collection.settle(edit self, start: Address) -> Address {
         at = target
         continue
       }
+      :postponed(:select(side, source)) if @performs_selections => {
+        @from[at] = :waiting(side, source)
+        @trail.push(at)
+        at = source
+        continue
+      }
       :bypassed(end) => at = end
       // The way to this cell's result has led back to it.
       :passing => @from[at] = :failed(:depends_on_itself)
@@ -60,8 +90,21 @@ fn Collection.settle(edit self, start: Address) -> Address {
     last = @trail.pop() else return at
     match @from[last] {
       :passing => @from[last] = :bypassed(at)
+      :waiting(side, _) if half_of(@from[at], side) is some(half) => {
+        @selections_performed += 1
+        @from[last] = :passing
+        @trail.push(last)
+        at = half
+      }
       else => at = last
     }
+  }
+}
+
+inline fn half_of<Item: Owned>(cell: Cell<Item>, side: Side) -> Address? {
+  match cell {
+    :pair(first, second) | :moved_pair(_, first, second) => side.of(first, second)
+    else => none
   }
 }
 
@@ -73,10 +116,10 @@ pub fn Collection.finish(take self) -> Collected<Item> {
     scanned += 1
   }
 
-  Collection { from, to, placeholders_skipped, .. } = take collection
+  Collection { from, to, placeholders_skipped, selections_performed, .. } = take collection
   var spare = from
   spare.clear()
-  Collected { live: to, spare, placeholders_skipped }
+  Collected { live: to, spare, placeholders_skipped, selections_performed }
 }
 
 // Keeps the cells that a copied cell refers to, and gives it their new addresses.
@@ -87,7 +130,7 @@ inline fn Collection.keep_parts(edit self, at: Int) {
     :pair(first, second) => @to[at] = :pair(@keep(first), @keep(second))
     :postponed(work) => @to[at] = :postponed(@keep_inputs(work))
     :running(work) => @to[at] = :running(@keep_inputs(work))
-    :finished(_) | :moved(_) | :passing | :bypassed(_) =>
+    :finished(_) | :moved(_) | :moved_pair(_, _, _) | :waiting(_, _) | :passing | :bypassed(_) =>
       panic("this cell should have been skipped")
   }
 }

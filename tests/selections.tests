@@ -88,3 +88,17 @@ test "a selection that has been computed leaves nothing behind" {
   expect heap.get(selection) == 1
   expect live_cells(edit heap) == 1 and heap.report().placeholders_skipped == 1
 }
+
+test "one collection performs a whole chain of selections, however long" {
+  var heap = LazyHeap<Int>.new(:manual), size = 100_000
+  var chain = heap.item(7)
+  if each(false, true) {
+    for n in 0..size { chain = heap.second(heap.pair(heap.item(n), chain)) }
+  } else {
+    for n in 0..size { chain = heap.pair(heap.item(n), chain) }
+    for _ in 0..size { chain = heap.second(chain) }
+  }
+
+  expect live_cells(edit heap) == 1 and heap.report().selections_performed == size
+  expect heap.get(chain) == 7
+}
