@@ -52,19 +52,110 @@ inline fn LazyHeap.step(edit self) fails Problem {
     :select(side, source) => {
       pair = @follow(source)
       :pair(first, second) = @cells[pair] else return @demand(pair, :not_a_pair)
-      @finish_as(at, side.of(first, second))
+      @point(at, side.of(first, second))
+      _ = @stack.pop()
+    }
+    :iterate(function, previous) => {
+      head = allocate(edit @cells, :item(@changed(function, previous)))
+      @finish(at, :cons(head, @later(:iterate(function, head))))
+    }
+    :apply(function, input) => {
+      item = @need_item(input) else return
+      @finish(at, :item(@changed(function, item)))
+    }
+    :map(function, list) => match @need_list(list) {
+      :started => {}
+      :empty => @finish(at, :empty)
+      :cons(head, tail) => {
+        @finish(at, :cons(@later(:apply(function, head)), @later(:map(function, tail))))
+      }
+    }
+    :filter(function, list) => match @need_list(list) {
+      :started => {}
+      :empty => @finish(at, :empty)
+      :cons(head, tail) => {
+        item = @need_item(head) else return
+        if @passes(function, item) {
+          @finish(at, :cons(item, @later(:filter(function, tail))))
+        } else {
+          // The cell lets go of each item that it skips, however many that is.
+          @cells[at] = :running(:filter(function, tail))
+        }
+      }
+    }
+    :append(front, back) => match @need_list(front) {
+      :started => {}
+      :empty => @finish_as(at, back)
+      :cons(head, tail) => @finish(at, :cons(head, @later(:append(tail, back))))
+    }
+    :interleave(one, other) => match @need_list(one) {
+      :started => {}
+      :empty => @finish_as(at, other)
+      :cons(head, tail) => @finish(at, :cons(head, @later(:interleave(other, tail))))
     }
   }
 }
 
-// Ends the newest work by pointing it at its result. That needn't be computed yet, so a long chain
-// of selections takes no room on the stack.
+type ListInput = started | empty | cons(Address, Address)
+
+// Reads a list's first cell, or starts the work that will compute it.
+inline fn LazyHeap.need_list(edit self, list: Address) -> ListInput fails Problem {
+  at = @follow(list)
+  match @cells[at] {
+    :empty => :empty
+    :cons(head, tail) => :cons(head, tail)
+    else => {
+      @demand(at, :not_a_list)
+      :started
+    }
+  }
+}
+
+// Returns where an item is, or starts the work that will compute it and returns none.
+inline fn LazyHeap.need_item(edit self, item: Address) -> Address? fails Problem {
+  at = @follow(item)
+  if @cells[at] is :item(_) { return at }
+  @demand(at, :not_an_item)
+  none
+}
+
+inline fn LazyHeap.changed(self, function: Address, input: Address) -> Item {
+  :change(change) = @functions[@index_of(function)] else panic("the work has the wrong function")
+  :item(item) = @cells[input] else panic("the item isn't computed")
+  change(item)
+}
+
+inline fn LazyHeap.passes(self, function: Address, input: Address) -> Bool {
+  :check(passes) = @functions[@index_of(function)] else panic("the work has the wrong function")
+  :item(item) = @cells[input] else panic("the item isn't computed")
+  passes(item)
+}
+
+inline fn LazyHeap.index_of(self, function: Address) -> u32 {
+  :function(index) = @cells[function] else panic("the cell isn't a function")
+  index
+}
+
+inline fn LazyHeap.later(edit self, work: Work) -> Address {
+  allocate(edit @cells, :postponed(work))
+}
+
+// Ends the newest work by writing a new value over it.
+inline fn LazyHeap.finish(edit self, at: Address, take value: Cell<Item>) {
+  @totals.computations += 1
+  @cells[at] = value
+  _ = @stack.pop()
+}
+
+// Ends the newest work by pointing it at a value that's already in the heap.
 inline fn LazyHeap.finish_as(edit self, at: Address, value: Address) {
+  @totals.computations += 1
   @point(at, value)
   _ = @stack.pop()
 }
 
-// This is the only place that makes a finished placeholder, and it never closes a loop of them.
+// Finishes a placeholder. Its value needn't be computed yet, so a long chain of selections takes no
+// room on the stack. This never closes a loop of finished placeholders, which would hang follow.
 inline fn LazyHeap.point(edit self, placeholder: Address, value: Address) {
   end = @follow(value)
   @cells[placeholder] = if end == placeholder {

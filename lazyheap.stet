@@ -3,9 +3,9 @@
 
 pub module
 
-part evaluate
+part evaluate, lists
 
-import ./core/cells { Address, Cell, allocate }
+import ./core/cells { Address, Cell, Work, allocate }
 import ./core/collector { Collection }
 import ./core/roots { Roots }
 
@@ -30,6 +30,8 @@ pub data Report {
   // The cells in the heap now, garbage included, and all that were ever allocated.
   used_cells: Int = 0,
   allocated_cells: Int = 0,
+  // The postponed computations that have been finished, apart from selections.
+  computations: Int = 0,
   // What collections have done in passing.
   selections_performed: Int = 0,
   placeholders_skipped: Int = 0,
@@ -41,9 +43,14 @@ pub data Report {
 // both spaces then fit in a processor's second-level cache.
 const min_allowance = 8192
 
+// A function of the program's. It isn't kept in a cell, which would make every cell as large as the
+// arguments that are stored with it.
+type Function<Item: Owned + Copy> = change(fn(Item) -> Item) | check(fn(Item) -> Bool) | taken
+
 pub unique type LazyHeap<Item: Owned + Copy> {
   cells: List<Cell<Item>>,
   spare: List<Cell<Item>>,
+  functions: List<Function<Item>>,
   roots: Roots,
   // The running placeholders. Each is waiting for the next.
   stack: List<Address>,
@@ -51,7 +58,7 @@ pub unique type LazyHeap<Item: Owned + Copy> {
   performs_selections: Bool,
   // A collection is due once there are this many cells.
   limit: Int,
-  // The figures as of the last collection.
+  // Its counts of cells and handles are as of the last collection.
   totals: Report,
 }
 
@@ -61,6 +68,7 @@ pub fn LazyHeap.new(pace: Pace = :automatic, performs_selections: Bool = true) -
   LazyHeap {
     cells: [],
     spare: [],
+    functions: [],
     roots: Roots.new(),
     stack: [],
     pace,
@@ -177,6 +185,7 @@ pub fn LazyHeap.collect(edit self) {
   collected = collection.finish()
   @cells = take collected.live
   @spare = take collected.spare
+  @functions = collected.functions.map(index => replace(edit @functions[index], :taken))
 
   @totals.collections += 1
   @totals.selections_performed += collected.selections_performed

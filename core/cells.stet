@@ -24,7 +24,17 @@ pub Problem is Shown {
 }
 
 // A computation that has been postponed, with its inputs.
-pub type Work = | select(Side, Address)
+pub type Work =
+  | select(Side, Address)
+  // A function, and an item.
+  | iterate(Address, Address)
+  | apply(Address, Address)
+  // A function, and a list.
+  | map(Address, Address)
+  | filter(Address, Address)
+  // Two lists.
+  | append(Address, Address)
+  | interleave(Address, Address)
 
 pub type Cell<Item: Owned> =
   // A computed value. Its parts may still be postponed.
@@ -32,6 +42,8 @@ pub type Cell<Item: Owned> =
   | empty
   | cons(Address, Address)
   | pair(Address, Address)
+  // One of the program's functions, by its position in a list that's kept beside the cells.
+  | function(u32)
   // A placeholder, at each stage of its life. A finished one only points to its result.
   | undefined
   | postponed(Work)

@@ -14,6 +14,7 @@ pub type Collection<Item: Owned> {
   performs_selections: Bool,
   // The cells that settle has marked and has yet to come back to.
   trail: List<Address> = [],
+  functions: List<u32> = [],
   placeholders_skipped: Int = 0,
   selections_performed: Int = 0,
 }
@@ -21,6 +22,8 @@ pub type Collection<Item: Owned> {
 pub data Collected<Item: Owned> {
   live: List<Cell<Item>>,
   spare: List<Cell<Item>>,
+  // The old positions of the functions that are still in use, in their new order.
+  functions: List<u32>,
   placeholders_skipped: Int,
   selections_performed: Int,
 }
@@ -116,10 +119,11 @@ pub fn Collection.finish(take self) -> Collected<Item> {
     scanned += 1
   }
 
-  Collection { from, to, placeholders_skipped, selections_performed, .. } = take collection
+  Collection { from, to, functions, placeholders_skipped, selections_performed, .. } =
+    take collection
   var spare = from
   spare.clear()
-  Collected { live: to, spare, placeholders_skipped, selections_performed }
+  Collected { live: to, spare, functions, placeholders_skipped, selections_performed }
 }
 
 // Keeps the cells that a copied cell refers to, and gives it their new addresses.
@@ -128,6 +132,10 @@ inline fn Collection.keep_parts(edit self, at: Int) {
     :item(_) | :empty | :undefined | :failed(_) => {}
     :cons(head, tail) => @to[at] = :cons(@keep(head), @keep(tail))
     :pair(first, second) => @to[at] = :pair(@keep(first), @keep(second))
+    :function(index) => {
+      @to[at] = :function(u32(@functions.size))
+      @functions.push(index)
+    }
     :postponed(work) => @to[at] = :postponed(@keep_inputs(work))
     :running(work) => @to[at] = :running(@keep_inputs(work))
     :finished(_) | :moved(_) | :moved_pair(_, _, _) | :waiting(_, _) | :passing | :bypassed(_) =>
@@ -138,5 +146,11 @@ inline fn Collection.keep_parts(edit self, at: Int) {
 inline fn Collection.keep_inputs(edit self, work: Work) -> Work {
   match work {
     :select(side, source) => :select(side, @keep(source))
+    :iterate(function, item) => :iterate(@keep(function), @keep(item))
+    :apply(function, item) => :apply(@keep(function), @keep(item))
+    :map(function, list) => :map(@keep(function), @keep(list))
+    :filter(function, list) => :filter(@keep(function), @keep(list))
+    :append(front, back) => :append(@keep(front), @keep(back))
+    :interleave(one, other) => :interleave(@keep(one), @keep(other))
   }
 }

@@ -20,3 +20,10 @@ pub fn live_cells(edit heap: LazyHeap<Int>) -> Int {
   heap.collect()
   heap.report().live_cells
 }
+
+pub fn plus(n: Int, amount: Int) -> Int { n + amount }
+pub fn is_below(n: Int, limit: Int) -> Bool { n < limit }
+pub fn is_multiple(n: Int, factor: Int) -> Bool { n % factor == 0 }
+
+// The endless list 0, 1, 2, and so on.
+pub fn naturals(edit heap: LazyHeap<Int>) -> Lazy { heap.iterate(0, plus(_, 1)) }

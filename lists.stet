@@ -1,0 +1,46 @@
+// The list operations. Each returns at once, and computes an item only when it's needed.
+//
+// They keep the function that they're given, so it has to be a named one, such as `is_short` or
+// `plus(_, 2)`, and not a closure.
+
+part of lazyheap
+
+// The endless list start, next(start), next(next(start)), and so on.
+pub fn LazyHeap.iterate(edit self, take start: Item, take next: fn(Item) -> Item) -> Lazy {
+  head = allocate(edit @cells, :item(start))
+  tail = allocate(edit @cells, :postponed(:iterate(@store(:change(next)), head)))
+  @hold_new(:cons(head, tail))
+}
+
+// Repeats a list forever. An empty one has nothing to repeat, and fails with `:depends_on_itself`
+// when it's read.
+pub fn LazyHeap.cycle(edit self, take list: Lazy) -> Lazy {
+  (whole, definition) = @declare()
+  @define(definition, @append(list, @share(whole)))
+  whole
+}
+
+pub fn LazyHeap.map(edit self, take list: Lazy, take change: fn(Item) -> Item) -> Lazy {
+  @hold_new(:postponed(:map(@store(:change(change)), @give_up(list))))
+}
+
+// If the list is endless and no more of its items pass, reading the result never ends.
+pub fn LazyHeap.filter(edit self, take list: Lazy, take passes: fn(Item) -> Bool) -> Lazy {
+  @hold_new(:postponed(:filter(@store(:check(passes)), @give_up(list))))
+}
+
+pub fn LazyHeap.append(edit self, take front: Lazy, take back: Lazy) -> Lazy {
+  @hold_new(:postponed(:append(@give_up(front), @give_up(back))))
+}
+
+// Takes an item from each list in turn. When one ends, the rest of the other follows.
+pub fn LazyHeap.interleave(edit self, take one: Lazy, take other: Lazy) -> Lazy {
+  @hold_new(:postponed(:interleave(@give_up(one), @give_up(other))))
+}
+
+// Returns a cell that stands for a function, which is kept for as long as the cell is.
+fn LazyHeap.store(edit self, take function: Function<Item>) -> Address {
+  index = u32(@functions.size)
+  @functions.push(function)
+  allocate(edit @cells, :function(index))
+}
