@@ -83,6 +83,33 @@ inline fn LazyHeap.step(edit self) fails Problem {
         }
       }
     }
+    :span(function, list) => match @need_list(list) {
+      :started => {}
+      :empty => @finish(at, :pair(list, list))
+      :cons(head, tail) => {
+        item = @need_item(head) else return
+        if @passes(function, item) {
+          @finish_split(at, :first, item, rest: :span(function, tail))
+        } else {
+          @finish(at, :pair(allocate(edit @cells, :empty), list))
+        }
+      }
+    }
+    :partition(function, list) => match @need_list(list) {
+      :started => {}
+      :empty => @finish(at, :pair(list, list))
+      :cons(head, tail) => {
+        item = @need_item(head) else return
+        side: Side = if @passes(function, item) { :first } else { :second }
+        @finish_split(at, side, item, rest: :partition(function, tail))
+      }
+    }
+    :split_at(0, list) => @finish(at, :pair(allocate(edit @cells, :empty), list))
+    :split_at(count, list) => match @need_list(list) {
+      :started => {}
+      :empty => @finish(at, :pair(list, list))
+      :cons(head, tail) => @finish_split(at, :first, head, rest: :split_at(count - 1, tail))
+    }
     :append(front, back) => match @need_list(front) {
       :started => {}
       :empty => @finish_as(at, back)
@@ -145,6 +172,17 @@ inline fn LazyHeap.finish(edit self, at: Address, take value: Cell<Item>) {
   @totals.computations += 1
   @cells[at] = value
   _ = @stack.pop()
+}
+
+// Ends the newest work with the pair that rest will compute, but with head in front of one half.
+// The other half is a selection from rest, which would keep all the later heads alive if the
+// collector didn't perform it.
+inline fn LazyHeap.finish_split(edit self, at: Address, side: Side, head: Address, rest: Work) {
+  source = @later(rest)
+  first = @later(:select(:first, source))
+  second = @later(:select(:second, source))
+  longer = allocate(edit @cells, :cons(head, side.of(first, second)))
+  @finish(at, :pair(side.of(longer, first), side.of(second, longer)))
 }
 
 // Ends the newest work by pointing it at a value that's already in the heap.

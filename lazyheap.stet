@@ -5,7 +5,7 @@ pub module
 
 part evaluate, lists
 
-import ./core/cells { Address, Cell, Work, allocate }
+import ./core/cells { Address, Cell, Side, Work, allocate }
 import ./core/collector { Collection }
 import ./core/roots { Roots }
 

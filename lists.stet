@@ -38,6 +38,23 @@ pub fn LazyHeap.interleave(edit self, take one: Lazy, take other: Lazy) -> Lazy 
   @hold_new(:postponed(:interleave(@give_up(one), @give_up(other))))
 }
 
+// The pair of a list's first count items, or all of them if it's shorter, and the rest.
+pub fn LazyHeap.split_at(edit self, take list: Lazy, count: Size) -> Lazy {
+  @hold_new(:postponed(:split_at(count, @give_up(list))))
+}
+
+// The pair of the items before the first one that doesn't pass, and the rest.
+pub fn LazyHeap.span(edit self, take list: Lazy, take passes: fn(Item) -> Bool) -> Lazy {
+  @hold_new(:postponed(:span(@store(:check(passes)), @give_up(list))))
+}
+
+// The pair of the items that pass and those that don't. While you hold both halves and read only
+// one, the other's items stay alive, since you may still play them. As with filter, the search for
+// a half's next item may never end if the list doesn't.
+pub fn LazyHeap.partition(edit self, take list: Lazy, take passes: fn(Item) -> Bool) -> Lazy {
+  @hold_new(:postponed(:partition(@store(:check(passes)), @give_up(list))))
+}
+
 // Returns a cell that stands for a function, which is kept for as long as the cell is.
 fn LazyHeap.store(edit self, take function: Function<Item>) -> Address {
   index = u32(@functions.size)

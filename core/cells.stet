@@ -32,6 +32,10 @@ pub type Work =
   // A function, and a list.
   | map(Address, Address)
   | filter(Address, Address)
+  | span(Address, Address)
+  | partition(Address, Address)
+  // A count, and a list.
+  | split_at(Size, Address)
   // Two lists.
   | append(Address, Address)
   | interleave(Address, Address)

@@ -150,6 +150,9 @@ inline fn Collection.keep_inputs(edit self, work: Work) -> Work {
     :apply(function, item) => :apply(@keep(function), @keep(item))
     :map(function, list) => :map(@keep(function), @keep(list))
     :filter(function, list) => :filter(@keep(function), @keep(list))
+    :span(function, list) => :span(@keep(function), @keep(list))
+    :partition(function, list) => :partition(@keep(function), @keep(list))
+    :split_at(count, list) => :split_at(count, @keep(list))
     :append(front, back) => :append(@keep(front), @keep(back))
     :interleave(one, other) => :interleave(@keep(one), @keep(other))
   }

@@ -1,5 +1,5 @@
 import lazyheap { Lazy, LazyHeap }
-import ./helpers { is_multiple, live_cells, naturals, paces, play, play_all, plus }
+import ./helpers { is_below, is_multiple, live_cells, naturals, paces, play, play_all, plus }
 
 // A list of these items in which every cell is still postponed.
 fn postponed(edit heap: LazyHeap<Int>, items: [Int]) -> Lazy {
@@ -28,6 +28,43 @@ test "append and interleave agree with a List's" (one: List<Int>, other: List<In
   }
 
   expect play_all(edit heap, mixed) == expected
+}
+
+// Reads all of both halves of a pair, in either order.
+fn play_halves(
+  edit heap: LazyHeap<Int>,
+  take pair: Lazy,
+  backward: Bool,
+) -> (List<Int>, List<Int>) {
+  (first, second) = heap.halves(pair)
+  if backward {
+    back = play_all(edit heap, second)
+    return (play_all(edit heap, first), back)
+  }
+
+  front = play_all(edit heap, first)
+  (front, play_all(edit heap, second))
+}
+
+test "split_at agrees with a List's slices" (items: List<Int>, count: u8, backward: Bool) {
+  var heap = LazyHeap<Int>.new(each(paces))
+  pair = heap.split_at(postponed(edit heap, items), count)
+  at = min(Int(count), items.size)
+  expect play_halves(edit heap, pair, backward) == (copy items[..at], copy items[at..])
+}
+
+test "span agrees with a List's slices" (items: List<Int>, limit: Int, backward: Bool) {
+  var heap = LazyHeap<Int>.new(each(paces))
+  pair = heap.span(postponed(edit heap, items), is_below(_, limit))
+  at = items.find_where(n => n >= limit) else items.size
+  expect play_halves(edit heap, pair, backward) == (copy items[..at], copy items[at..])
+}
+
+test "partition agrees with two filters" (items: List<Int>, limit: Int, backward: Bool) {
+  var heap = LazyHeap<Int>.new(each(paces))
+  pair = heap.partition(postponed(edit heap, items), is_below(_, limit))
+  expected = (items.filter(n => n < limit), items.filter(n => n >= limit))
+  expect play_halves(edit heap, pair, backward) == expected
 }
 
 test "iterate and cycle go on without end" {

@@ -1,0 +1,61 @@
+// Played tracks don't stay alive.
+
+import lazyheap { Lazy, LazyHeap }
+import ./helpers { is_below, is_multiple, live_cells, naturals, play }
+
+type Split = split_at | span | partition
+
+// The pair of the first count naturals and the rest.
+fn split_naturals(edit heap: LazyHeap<Int>, split: Split, count: Size) -> Lazy {
+  list = naturals(edit heap)
+  match split {
+    :split_at => heap.split_at(list, count)
+    :span => heap.span(list, is_below(_, count))
+    // The list has to end, or the first half would search it forever for another item.
+    :partition => heap.partition(heap.first(heap.split_at(list, count + 1)), is_below(_, count))
+  }
+}
+
+// Plays a show, a jingle and the start of the next show, and returns the largest live heap. The
+// request for the next show waits all through the first.
+fn peak_of_show(split: Split, tracks: Size, performs_selections: Bool) -> Int {
+  var heap = LazyHeap<Int>.new(:every(100), performs_selections)
+  (show, rest) = heap.halves(split_naturals(edit heap, split, tracks))
+  var schedule = heap.append(show, heap.cons(heap.item(-1), rest))
+  expect play(edit heap, edit schedule, tracks) == List.filled_by(tracks, n => n)
+  expect play(edit heap, edit schedule, 2) == [-1, tracks]
+  heap.report().peak_live_cells
+}
+
+test "waiting for the second half doesn't keep the first half's past" {
+  expect peak_of_show(each(Split.all), each(100, 20_000), performs_selections: true) <= 16
+}
+
+test "it would, if the collector didn't perform selections" {
+  expect peak_of_show(each(Split.all), 1000, performs_selections: false) > 2 * 1000
+}
+
+test "skipping to the second half doesn't keep what's skipped" {
+  var heap = LazyHeap<Int>.new(:every(100))
+  var rest = heap.second(split_naturals(edit heap, each(Split.all), 20_000))
+  expect heap.next(edit rest) == 20_000
+  expect heap.report().peak_live_cells <= 16
+}
+
+test "the two halves of a partition can be played in turn forever" {
+  var heap = LazyHeap<Int>.new(:every(100))
+  (even, odd) = heap.halves(heap.partition(naturals(edit heap), is_multiple(_, 2)))
+  var list = heap.interleave(even, odd)
+  expect play(edit heap, edit list, 20_000) == List.filled_by(20_000, n => n)
+  expect heap.report().peak_live_cells <= 20
+}
+
+test "a handle to the pair itself keeps both halves, until it's released" {
+  var heap = LazyHeap<Int>.new()
+  pair = split_naturals(edit heap, :split_at, 1000)
+  var show = heap.first(heap.share(pair))
+  _ = play(edit heap, edit show, 500)
+  expect live_cells(edit heap) > 2 * 500
+  heap.release(pair)
+  expect live_cells(edit heap) <= 8
+}
