@@ -46,7 +46,7 @@ fn LazyHeap.postpone_again(edit self, depth: Size) {
 // Takes one step of the newest running work. Work that lacks an input starts that input, and is
 // stepped again afterward.
 inline fn LazyHeap.step(edit self) fails Problem {
-  at = @stack[@stack.size - 1]
+  at = @newest()
   :running(work) = @cells[at] else panic("only running work is on the stack")
   match work {
     :select(side, source) => {
@@ -120,8 +120,30 @@ inline fn LazyHeap.step(edit self) fails Problem {
       :empty => @finish_as(at, other)
       :cons(head, tail) => @finish(at, :cons(head, @later(:interleave(other, tail))))
     }
+    :build(function, argument) => @run_build(at, function, argument)
+    :building => panic("work was started twice")
   }
 }
+
+// The function may collect, so its placeholder is found again on the stack afterward. It can't keep
+// a handle anywhere but in its result, so it's safe to release all that it made.
+fn LazyHeap.run_build(edit self, at: Address, function: Address, argument: Address) fails Problem {
+  index = @index_of(function)
+  :build(build) = replace(edit @functions[index], :taken) else panic("the function has been run")
+  @cells[at] = :running(:building)
+  scope = @roots.open_scope()
+  input = Lazy { slot: @roots.add(argument) }
+  output = build(edit self, input) catch problem {
+    @roots.close_scope(scope)
+    @finish(@newest(), :failed(problem))
+    fail problem
+  }
+
+  @finish_as(@newest(), @give_up(output))
+  @roots.close_scope(scope)
+}
+
+inline fn LazyHeap.newest(self) -> Address { @stack[@stack.size - 1] }
 
 type ListInput = started | empty | cons(Address, Address)
 

@@ -45,7 +45,11 @@ const min_allowance = 8192
 
 // A function of the program's. It isn't kept in a cell, which would make every cell as large as the
 // arguments that are stored with it.
-type Function<Item: Owned + Copy> = change(fn(Item) -> Item) | check(fn(Item) -> Bool) | taken
+type Function<Item: Owned + Copy> =
+  | change(fn(Item) -> Item)
+  | check(fn(Item) -> Bool)
+  | build(fn(edit LazyHeap<Item>, take Lazy) -> Lazy fails Problem)
+  | taken
 
 pub unique type LazyHeap<Item: Owned + Copy> {
   cells: List<Cell<Item>>,
@@ -115,6 +119,17 @@ pub fn LazyHeap.second(edit self, take pair: Lazy) -> Lazy {
 pub fn LazyHeap.halves(edit self, take pair: Lazy) -> (Lazy, Lazy) {
   first = @first(@share(pair))
   (first, @second(pair))
+}
+
+// Postpones a computation of your own, which is a named function. It's called at most once, when
+// its value is needed, and if it fails then that's its value. It may use the heap freely, and any
+// handles that it leaves are released when it ends. To give it two values, pass a pair.
+pub fn LazyHeap.postpone(
+  edit self,
+  take argument: Lazy,
+  take build: fn(edit LazyHeap<Item>, take Lazy) -> Lazy fails Problem,
+) -> Lazy {
+  @hold_new(:postponed(:build(@store(:build(build)), @give_up(argument))))
 }
 
 // Returns a value that will be defined later, so that its definition can refer to it.

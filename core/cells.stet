@@ -39,6 +39,10 @@ pub type Work =
   // Two lists.
   | append(Address, Address)
   | interleave(Address, Address)
+  // A function that builds a value, and its argument. Once it has started, it has no inputs to
+  // keep.
+  | build(Address, Address)
+  | building
 
 pub type Cell<Item: Owned> =
   // A computed value. Its parts may still be postponed.

@@ -155,5 +155,7 @@ inline fn Collection.keep_inputs(edit self, work: Work) -> Work {
     :split_at(count, list) => :split_at(count, @keep(list))
     :append(front, back) => :append(@keep(front), @keep(back))
     :interleave(one, other) => :interleave(@keep(one), @keep(other))
+    :build(function, argument) => :build(@keep(function), @keep(argument))
+    :building => :building
   }
 }

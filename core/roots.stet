@@ -39,6 +39,20 @@ pub fn Roots.remove(edit self, slot: u32) -> Address {
   address
 }
 
+// What close_scope needs to remove all the roots that were added since open_scope.
+pub type Scope { slot_count: Size, first_vacant: u32?, count: Size }
+
+// Until the scope is closed, new roots go after the existing slots, and older ones have to stay.
+pub fn Roots.open_scope(edit self) -> Scope {
+  Scope { slot_count: @slots.size, first_vacant: @first_vacant.take(), count: @count }
+}
+
+pub fn Roots.close_scope(edit self, scope: Scope) {
+  @slots.truncate(scope.slot_count)
+  @first_vacant = scope.first_vacant
+  @count = scope.count
+}
+
 // How many slots a collection has to visit, vacant ones included.
 pub fn Roots.slot_count(self) -> Size { @slots.size }
 
