@@ -104,11 +104,20 @@ inline fn LazyHeap.step(edit self) fails Problem {
         @finish_split(at, side, item, rest: :partition(function, tail))
       }
     }
-    :split_at(0, list) => @finish(at, :pair(allocate(edit @cells, :empty), list))
-    :split_at(count, list) => match @need_list(list) {
-      :started => {}
-      :empty => @finish(at, :pair(list, list))
-      :cons(head, tail) => @finish_split(at, :first, head, rest: :split_at(count - 1, tail))
+    :split_at(count, list) => {
+      :count(left) = @cells[count] else panic("the cell isn't a count")
+      if left == 0 {
+        return @finish(at, :pair(allocate(edit @cells, :empty), list))
+      }
+
+      match @need_list(list) {
+        :started => {}
+        :empty => @finish(at, :pair(list, list))
+        :cons(head, tail) => {
+          @cells[count] = :count(left - 1)
+          @finish_split(at, :first, head, rest: :split_at(count, tail))
+        }
+      }
     }
     :append(front, back) => match @need_list(front) {
       :started => {}
@@ -218,10 +227,10 @@ inline fn LazyHeap.finish_as(edit self, at: Address, value: Address) {
 // room on the stack. This never closes a loop of finished placeholders, which would hang follow.
 inline fn LazyHeap.point(edit self, placeholder: Address, value: Address) {
   end = @follow(value)
-  @cells[placeholder] = if end == placeholder {
-    :failed(:depends_on_itself)
+  if end == placeholder {
+    @cells[placeholder] = :failed(:depends_on_itself)
   } else {
-    :finished(end)
+    @cells[placeholder] = :finished(end)
   }
 }
 

@@ -62,6 +62,8 @@ pub unique type LazyHeap<Item: Owned + Copy> {
   performs_selections: Bool,
   // A collection is due once there are this many cells.
   limit: Int,
+  // The most cells that have been alive since memory was last given back.
+  high_water: Size,
   // Its counts of cells and handles are as of the last collection.
   totals: Report,
 }
@@ -78,6 +80,7 @@ pub fn LazyHeap.new(pace: Pace = :automatic, performs_selections: Bool = true) -
     pace,
     performs_selections,
     limit,
+    high_water: 0,
     totals: Report {},
   }
 }
@@ -193,6 +196,10 @@ inline fn LazyHeap.open(edit self, list: Lazy) -> (Address, Address)? fails Prob
 
 // Collects now, whatever the pace.
 pub fn LazyHeap.collect(edit self) {
+  claim terminates
+  claim LazyHeap.step never called
+  claim @totals.computations == old @totals.computations
+
   @totals = @report()
   var collection = Collection.new(@cells.take(), @spare.take(), @performs_selections)
   @roots.relocate(address => collection.keep(address))
@@ -208,6 +215,16 @@ pub fn LazyHeap.collect(edit self) {
   @totals.live_cells = @cells.size
   @totals.peak_live_cells = max(@totals.peak_live_cells, @cells.size)
   @limit = next_limit(@pace, @cells.size, @roots.slot_count())
+  @high_water = max(@high_water, @cells.size)
+  if @high_water > 4 * (@cells.size + min_allowance) { @give_back_memory() }
+}
+
+// Otherwise both spaces would stay as large as they've ever been.
+fn LazyHeap.give_back_memory(edit self) {
+  @cells.shrink_to_fit()
+  @spare.shrink_to_fit()
+  @stack.shrink_to_fit()
+  @high_water = @cells.size
 }
 
 pub fn LazyHeap.report(self) -> Report {
@@ -236,7 +253,7 @@ fn LazyHeap.hold(edit self, address: Address) -> Lazy {
   Lazy { slot }
 }
 
-fn LazyHeap.hold_new(edit self, take cell: Cell<Item>) -> Lazy {
+inline fn LazyHeap.hold_new(edit self, take cell: Cell<Item>) -> Lazy {
   @hold(allocate(edit @cells, cell))
 }
 

@@ -40,7 +40,7 @@ pub fn LazyHeap.interleave(edit self, take one: Lazy, take other: Lazy) -> Lazy 
 
 // The pair of a list's first count items, or all of them if it's shorter, and the rest.
 pub fn LazyHeap.split_at(edit self, take list: Lazy, count: Size) -> Lazy {
-  @hold_new(:postponed(:split_at(count, @give_up(list))))
+  @hold_new(:postponed(:split_at(allocate(edit @cells, :count(count)), @give_up(list))))
 }
 
 // The pair of the items before the first one that doesn't pass, and the rest.

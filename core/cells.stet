@@ -35,7 +35,7 @@ pub type Work =
   | span(Address, Address)
   | partition(Address, Address)
   // A count, and a list.
-  | split_at(Size, Address)
+  | split_at(Address, Address)
   // Two lists.
   | append(Address, Address)
   | interleave(Address, Address)
@@ -52,6 +52,9 @@ pub type Cell<Item: Owned> =
   | pair(Address, Address)
   // One of the program's functions, by its position in a list that's kept beside the cells.
   | function(u32)
+  // How many items a split_at has left. One placeholder at a time owns it, and counts it down. It
+  // isn't in the Work, since that would make every cell larger.
+  | count(Size)
   // A placeholder, at each stage of its life. A finished one only points to its result.
   | undefined
   | postponed(Work)

@@ -41,6 +41,10 @@ pub fn Collection.new(
 
 // Copies the value at an address unless it has been copied already, and returns its new address.
 pub fn Collection.keep(edit self, address: Address) -> Address {
+  claim terminates
+  claim @to.size >= old @to.size
+  claim @to.size + uncopied(@from) == old @to.size + uncopied(old @from)
+
   at = match @from[address] {
     :finished(_) | :bypassed(_) | :postponed(:select(_, _)) => @settle(address)
     else => address
@@ -67,8 +71,14 @@ pub fn Collection.keep(edit self, address: Address) -> Address {
 // is marked before it's followed, and is never followed again, so a loop can't hang this, and all
 // of a collection's calls together take linear time.
 fn Collection.settle(edit self, start: Address) -> Address {
+  claim terminates
+  claim uncopied(@from) == uncopied(old @from) and @to.size == old @to.size
+
   var at = start
   loop {
+    invariant uncopied(@from) == uncopied(old @from)
+    decreases (@from.sum(cell => steps_left(cell)), @trail.size)
+
     match @from[at] {
       :finished(target) => {
         @placeholders_skipped += 1
@@ -113,8 +123,14 @@ inline fn half_of<Item: Owned>(cell: Cell<Item>, side: Side) -> Address? {
 
 // Copies all that the kept cells can reach.
 pub fn Collection.finish(take self) -> Collected<Item> {
+  claim terminates
+  claim result.live.size <= old @to.size + uncopied(old @from)
+
   var collection = self, scanned = 0
   while scanned < collection.to.size {
+    invariant collection.to.size + uncopied(collection.from) == old @to.size + uncopied(old @from)
+    decreases collection.to.size + uncopied(collection.from) - scanned
+
     collection.keep_parts(scanned)
     scanned += 1
   }
@@ -129,7 +145,7 @@ pub fn Collection.finish(take self) -> Collected<Item> {
 // Keeps the cells that a copied cell refers to, and gives it their new addresses.
 inline fn Collection.keep_parts(edit self, at: Int) {
   match @to[at] {
-    :item(_) | :empty | :undefined | :failed(_) => {}
+    :item(_) | :empty | :count(_) | :undefined | :failed(_) => {}
     :cons(head, tail) => @to[at] = :cons(@keep(head), @keep(tail))
     :pair(first, second) => @to[at] = :pair(@keep(first), @keep(second))
     :function(index) => {
@@ -152,10 +168,24 @@ inline fn Collection.keep_inputs(edit self, work: Work) -> Work {
     :filter(function, list) => :filter(@keep(function), @keep(list))
     :span(function, list) => :span(@keep(function), @keep(list))
     :partition(function, list) => :partition(@keep(function), @keep(list))
-    :split_at(count, list) => :split_at(count, @keep(list))
+    :split_at(count, list) => :split_at(@keep(count), @keep(list))
     :append(front, back) => :append(@keep(front), @keep(back))
     :interleave(one, other) => :interleave(@keep(one), @keep(other))
     :build(function, argument) => :build(@keep(function), @keep(argument))
     :building => :building
+  }
+}
+
+// How many cells of the old space could still be copied.
+spec fn uncopied<Item: Owned>(from: [Cell<Item>]) -> Int {
+  from.count(cell => cell is not (:moved(_) | :moved_pair(_, _, _)))
+}
+
+// How many more times settle can mark a cell and follow it.
+spec fn steps_left<Item: Owned>(cell: Cell<Item>) -> Int {
+  match cell {
+    :postponed(_) => 2
+    :finished(_) | :waiting(_, _) => 1
+    else => 0
   }
 }

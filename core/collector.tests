@@ -101,7 +101,7 @@ fn meaning(cells: [Cell<Int>], at: Address, depth: Int) -> Text {
     :item(n) => "{n}"
     :pair(a, b) => "({meaning(cells, a, depth - 1)}, {meaning(cells, b, depth - 1)})"
     :postponed(:select(side, source)) => "{side.name} of {meaning(cells, source, depth - 1)}"
-    :postponed(:split_at(n, input)) => "work {n} on {meaning(cells, input, depth - 1)}"
+    :postponed(:append(a, b)) => "[{meaning(cells, a, depth - 1)} + {meaning(cells, b, depth - 1)}]"
     else => panic("no test makes this cell")
   }
 }
@@ -127,11 +127,11 @@ fn fault(cells: [Cell<Int>], roots: [Address]) -> Text? {
 
 type Shape = item | work | finished | first | second | pair
 
-// Items and work are numbered by their position, to tell them apart.
+// Items are numbered by their position, to tell them apart.
 fn cell_of(shape: Shape, position: Size, a: Address, b: Address) -> Cell<Int> {
   match shape {
     :item => :item(position)
-    :work => :postponed(:split_at(position, a))
+    :work => :postponed(:append(a, b))
     :finished => :finished(a)
     :first => first_of(a)
     :second => second_of(a)

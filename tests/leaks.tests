@@ -28,7 +28,7 @@ fn peak_of_show(split: Split, tracks: Size, performs_selections: Bool) -> Int {
 }
 
 test "waiting for the second half doesn't keep the first half's past" {
-  expect peak_of_show(each(Split.all), each(100, 20_000), performs_selections: true) <= 16
+  expect peak_of_show(each(Split.all), each(100, 20_000), performs_selections: true) <= 17
 }
 
 test "it would, if the collector didn't perform selections" {
