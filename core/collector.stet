@@ -73,10 +73,12 @@ pub fn Collection.keep(edit self, address: Address) -> Address {
 fn Collection.settle(edit self, start: Address) -> Address {
   claim terminates
   claim uncopied(@from) == uncopied(old @from) and @to.size == old @to.size
+  claim only_shortcuts(old @from, @from)
 
   var at = start
   loop {
     invariant uncopied(@from) == uncopied(old @from)
+    invariant only_shortcuts(old @from, @from)
     decreases (@from.sum(cell => steps_left(cell)), @trail.size)
 
     match @from[at] {
@@ -187,5 +189,13 @@ spec fn steps_left<Item: Owned>(cell: Cell<Item>) -> Int {
     :postponed(_) => 2
     :finished(_) | :waiting(_, _) => 1
     else => 0
+  }
+}
+
+// Only finished placeholders and selections have changed, and no value or other work.
+spec fn only_shortcuts<Item: Owned>(before: [Cell<Item>], after: [Cell<Item>]) -> Bool {
+  after.size == before.size and every at, cell in before {
+    cell is :finished(_) | :postponed(:select(_, _)) | :waiting(_, _) | :passing
+      or identical(after[at], cell)
   }
 }
