@@ -59,3 +59,19 @@ test "a handle to the pair itself keeps both halves, until it's released" {
   heap.release(pair)
   expect live_cells(edit heap) <= 8
 }
+
+// Plays tracks in shows of 500, with a jingle after each.
+fn station(edit heap: LazyHeap<Int>, take tracks: Lazy) -> Lazy {
+  (show, rest) = heap.halves(heap.split_at(tracks, 500))
+  heap.append(show, heap.cons(heap.item(-1), heap.postpone(rest, station)))
+}
+
+test "a station's hundredth show needs no more room than its second" {
+  var heap = LazyHeap<Int>.new(:every(0))
+  var schedule = station(edit heap, naturals(edit heap))
+  _ = play(edit heap, edit schedule, 2 * 501)
+  early_peak = heap.report().peak_live_cells
+  _ = play(edit heap, edit schedule, 98 * 501)
+  expect heap.next(edit schedule) == 50_000
+  expect heap.report().peak_live_cells == early_peak and heap.report().handles == 1
+}
