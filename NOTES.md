@@ -15,3 +15,13 @@
    and no waiting selection whose pair is ready, however long the chain.
 5. Nothing is computed before I need it, and nothing is computed twice.
 6. The report tells me the truth about how small the live heap is.
+
+## Other rules
+- A failure isn't remembered, so a value that failed with `:not_defined` works once it's defined. The
+  exception is a function given to `postpone`, which is never run twice, and keeps its failure.
+- A value's kind is only checked when it's needed, so `cons` accepts a tail that isn't a list.
+- `split_at`, `span` and `partition` compute no more of the list than the half that's read needs.
+- The package's own operations can wait on each other to any depth. Functions given to `postpone` that
+  wait on each other use the native stack, which holds some thousands of them.
+- The report's `live_cells` and `peak_live_cells` are measured by collections, and are 0 until the first.
+- A handle that's used with another heap isn't always noticed, and may read the wrong value.
