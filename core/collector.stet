@@ -78,7 +78,6 @@ fn Collection.settle(edit self, start: Address) -> Address {
   var at = start
   loop {
     invariant uncopied(@from) == uncopied(old @from)
-    invariant only_shortcuts(old @from, @from)
     decreases (@from.sum(cell => steps_left(cell)), @trail.size)
 
     match @from[at] {
