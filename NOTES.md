@@ -22,6 +22,6 @@
 - A value's kind is only checked when it's needed, so `cons` accepts a tail that isn't a list.
 - `split_at`, `span` and `partition` compute no more of the list than the half that's read needs.
 - The package's own operations can wait on each other to any depth. Functions given to `postpone` that
-  wait on each other use the native stack, which holds some thousands of them.
+  wait on each other use the native stack, and a chain of much more than 100,000 of them panics.
 - The report's `live_cells` and `peak_live_cells` are measured by collections, and are 0 until the first.
 - A handle that's used with another heap isn't always noticed, and may read the wrong value.
