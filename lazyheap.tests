@@ -1,3 +1,5 @@
+import sim
+
 fn plus(n: Int, amount: Int) -> Int { n + amount }
 
 test "a function is dropped with the last work that uses it" {
@@ -18,4 +20,26 @@ test "memory is given back once most of a large heap has died" {
   heap.release(large)
   heap.collect()
   expect heap.high_water == 3 and heap.next(edit small) == 1
+}
+
+// A list doesn't tell its capacity, but it has to allocate if it's asked for more.
+fn has_room<T>(edit list: List<T>, more: Int) -> Bool {
+  sim.bytes_allocated(() => list.reserve(more)) == 0
+}
+
+test "both spaces and the evaluator's stack are kept while they're needed, and then freed" {
+  var heap = LazyHeap<Int>.new()
+  var deep = heap.list([0])
+  for _ in 0..50_000 { deep = heap.map(deep, plus(_, 1)) }
+  head = heap.next_lazy(edit deep) else panic("the list has an item")
+  heap.collect()
+  heap.collect()
+  expect has_room(edit heap.spare, 50_000) and has_room(edit heap.stack, 50_000)
+
+  heap.release(head)
+  heap.release(deep)
+  heap.collect()
+  expect not has_room(edit heap.cells, 100)
+  expect not has_room(edit heap.spare, 100)
+  expect not has_room(edit heap.stack, 100)
 }

@@ -68,3 +68,38 @@ test "the automatic pace collects less often as the live heap grows" {
   for n in 0..100_000 { list = heap.cons(heap.item(n), list) }
   expect heap.report().collections == 3
 }
+
+test "the automatic pace collects less often while there are many handles to visit" {
+  var heap = LazyHeap<Int>.new()
+  item = heap.item(0)
+  for _ in 0..50_000 { _ = heap.share(item) }
+  heap.collect()
+
+  // It allows twice the one live cell and the 50,001 handles.
+  for n in 1..2 * 50_002 { heap.release(heap.item(n)) }
+  expect heap.report().collections == 1
+  heap.release(heap.item(0))
+  expect heap.report().collections == 2
+}
+
+test "the report adds up what all the collections have done" {
+  var heap = LazyHeap<Int>.new(:manual)
+  for round in 1..=3 {
+    // The collector performs two of these selections, and the third is computed and then skipped.
+    selections = List.filled_by(3, n => heap.first(heap.pair(heap.item(n), heap.empty())))
+    expect heap.get(selections[2]) == 2
+    heap.collect()
+    expect heap.report() == Report {
+      collections: round,
+      live_cells: 3,
+      peak_live_cells: 3,
+      used_cells: 3,
+      allocated_cells: 12 * round,
+      selections_performed: 2 * round,
+      placeholders_skipped: round,
+      handles: 3,
+    }
+
+    for selection in take selections { heap.release(selection) }
+  }
+}
