@@ -140,16 +140,16 @@ fn LazyHeap.run_build(edit self, at: Address, function: Address, argument: Addre
   index = @index_of(function)
   :build(build) = replace(edit @functions[index], :taken) else panic("the function has been run")
   @cells[at] = :running(:building)
-  scope = @roots.open_scope()
+  older_handles = @roots.count()
   input = Lazy { slot: @roots.add(argument) }
   output = build(edit self, input) catch problem {
-    @roots.close_scope(scope)
+    @roots.truncate(older_handles)
     @finish(@newest(), :failed(problem))
     fail problem
   }
 
   @finish_as(@newest(), @give_up(output))
-  @roots.close_scope(scope)
+  @roots.truncate(older_handles)
 }
 
 inline fn LazyHeap.newest(self) -> Address { @stack[@stack.size - 1] }

@@ -37,6 +37,8 @@ pub data Report {
   placeholders_skipped: Int = 0,
   // The handles that haven't been given back. If this keeps growing, some are being dropped.
   handles: Int = 0,
+  // The size of the table of handles. It can't shrink below the highest slot that's in use.
+  handle_slots: Int = 0,
 }
 
 // The automatic pace allocates at least this many cells between collections. With Ints as items,
@@ -214,9 +216,10 @@ pub fn LazyHeap.collect(edit self) {
   @totals.placeholders_skipped += collected.placeholders_skipped
   @totals.live_cells = @cells.size
   @totals.peak_live_cells = max(@totals.peak_live_cells, @cells.size)
-  @limit = next_limit(@pace, @cells.size, @roots.slot_count())
+  @limit = next_limit(@pace, @cells.size, @roots.count())
   @high_water = max(@high_water, @cells.size)
   if @high_water > 4 * (@cells.size + min_allowance) { @give_back_memory() }
+  @roots.give_back_memory()
 }
 
 // Otherwise both spaces would stay as large as they've ever been.
@@ -232,7 +235,8 @@ pub fn LazyHeap.report(self) -> Report {
     ..@totals,
     used_cells: @cells.size,
     allocated_cells: @totals.allocated_cells + @cells.size - @totals.live_cells,
-    handles: @roots.count,
+    handles: @roots.count(),
+    handle_slots: @roots.slot_count(),
   }
 }
 

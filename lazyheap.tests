@@ -1,4 +1,5 @@
 import sim
+import ./tests/memory { has_room }
 
 fn plus(n: Int, amount: Int) -> Int { n + amount }
 
@@ -22,11 +23,6 @@ test "memory is given back once most of a large heap has died" {
   expect heap.high_water == 3 and heap.next(edit small) == 1
 }
 
-// A list doesn't tell its capacity, but it has to allocate if it's asked for more.
-fn has_room<T>(edit list: List<T>, more: Int) -> Bool {
-  sim.bytes_allocated(() => list.reserve(more)) == 0
-}
-
 test "both spaces and the evaluator's stack are kept while they're needed, and then freed" {
   var heap = LazyHeap<Int>.new()
   var deep = heap.list([0])
@@ -42,4 +38,12 @@ test "both spaces and the evaluator's stack are kept while they're needed, and t
   expect not has_room(edit heap.cells, 100)
   expect not has_room(edit heap.spare, 100)
   expect not has_room(edit heap.stack, 100)
+}
+
+test "a collection frees the table of a crowd of handles that has come and gone" {
+  var heap = LazyHeap<Int>.new()
+  item = heap.item(0)
+  for handle in take List.filled_by(50_000, _ => heap.share(item)) { heap.release(handle) }
+  heap.collect()
+  expect sim.bytes_allocated(() => for _ in 0..1000 { _ = heap.share(item) }) > 0
 }

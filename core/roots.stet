@@ -3,61 +3,93 @@
 
 import ./cells { Address }
 
-// The vacant slots form a linked list.
-type Slot = held(Address) | vacant(u32?)
-
-pub type Roots { slots: List<Slot>, first_vacant: u32?, pub readonly count: Size }
-
-pub fn Roots.new() -> Roots { Roots { slots: [], first_vacant: none, count: 0 } }
-
-// Returns the slot that now holds the address.
-pub fn Roots.add(edit self, address: Address) -> u32 {
-  @count += 1
-  if @first_vacant is some(slot) {
-    :vacant(next) = replace(edit @slots[slot], :held(address)) else panic("a held slot was listed")
-    @first_vacant = next
-    return slot
-  }
-
-  slot = u32.of(@slots.size) else panic("the heap has more than 2^32 handles")
-  @slots.push(:held(address))
-  slot
+// The held addresses are packed together, so a collection never visits a vacant slot.
+pub type Roots {
+  addresses: List<Address>,
+  // The slots of those addresses, and after them the vacant ones.
+  slots: List<u32>,
+  // Where each slot is in those lists.
+  positions: List<u32>,
+  // The most slots that there have been since memory was last given back.
+  high_water: Size,
 }
 
-pub inline fn Roots.get(self, slot: u32) -> Address {
-  some(:held(address)) = @slots.get(slot) else panic("the handle belongs to another heap")
-  address
+// The table isn't shrunk below this size, so handles that come and go don't keep resizing it.
+const min_slots = 16
+
+pub fn Roots.new() -> Roots {
+  Roots { addresses: [], slots: [], positions: [], high_water: 0 }
 }
 
-pub inline fn Roots.set(edit self, slot: u32, address: Address) { @slots[slot] = :held(address) }
+pub fn Roots.count(self) -> Size { @addresses.size }
 
-pub fn Roots.remove(edit self, slot: u32) -> Address {
-  address = @get(slot)
-  @slots[slot] = :vacant(@first_vacant)
-  @first_vacant = slot
-  @count -= 1
-  address
-}
-
-// What close_scope needs to remove all the roots that were added since open_scope.
-pub type Scope { slot_count: Size, first_vacant: u32?, count: Size }
-
-// Until the scope is closed, new roots go after the existing slots, and older ones have to stay.
-pub fn Roots.open_scope(edit self) -> Scope {
-  Scope { slot_count: @slots.size, first_vacant: @first_vacant.take(), count: @count }
-}
-
-pub fn Roots.close_scope(edit self, scope: Scope) {
-  @slots.truncate(scope.slot_count)
-  @first_vacant = scope.first_vacant
-  @count = scope.count
-}
-
-// How many slots a collection has to visit, vacant ones included.
+// How many slots there are, vacant ones included.
 pub fn Roots.slot_count(self) -> Size { @slots.size }
 
+// Returns the slot that now holds the address.
+pub inline fn Roots.add(edit self, address: Address) -> u32 {
+  position = u32.of(@addresses.size) else panic("the heap has more than 2^32 handles")
+  if position == @slots.size {
+    @slots.push(position)
+    @positions.push(position)
+    @high_water = max(@high_water, @slots.size)
+  }
+
+  @addresses.push(address)
+  @slots[position]
+}
+
+pub inline fn Roots.get(self, slot: u32) -> Address { @addresses[@position_of(slot)] }
+
+pub inline fn Roots.set(edit self, slot: u32, address: Address) {
+  @addresses[@position_of(slot)] = address
+}
+
+pub inline fn Roots.remove(edit self, slot: u32) -> Address {
+  position = @position_of(slot)
+  if position < @addresses.size - 1 { @swap_slots(position, @addresses.size - 1) }
+  address = @addresses.swap_remove(position)
+  @drop_vacant_end()
+  address
+}
+
+// Removes all the roots that were added since there were this many. The older ones have to have
+// stayed in the meantime.
+pub fn Roots.truncate(edit self, count: Size) {
+  @addresses.truncate(count)
+  @drop_vacant_end()
+}
+
 pub fn Roots.relocate(edit self, new_address: fn(Address) -> Address) {
-  for edit slot in @slots {
-    if slot is :held(address) { slot = :held(new_address(address)) }
+  for edit address in @addresses { address = new_address(address) }
+}
+
+// Frees the table's spare room, if that's most of it.
+pub fn Roots.give_back_memory(edit self) {
+  if @high_water <= 4 * max(@slots.size, min_slots) { return }
+  @high_water = @slots.size
+  @addresses.shrink_to_fit()
+  @slots.shrink_to_fit()
+  @positions.shrink_to_fit()
+}
+
+inline fn Roots.position_of(self, slot: u32) -> u32 {
+  if @positions.get(slot) is some(position) and position < @addresses.size { return position }
+  panic("the handle belongs to another heap")
+}
+
+inline fn Roots.swap_slots(edit self, one: Size, other: Size) {
+  @positions.swap(@slots[one], @slots[other])
+  @slots.swap(one, other)
+}
+
+// A handle can't be given another slot, so only the vacant ones after the last held one can go.
+inline fn Roots.drop_vacant_end(edit self) {
+  while @slots.size > min_slots {
+    last = @slots.size - 1
+    if @positions[last] < @addresses.size { return }
+    @swap_slots(@positions[last], last)
+    _ = @slots.pop()
+    _ = @positions.pop()
   }
 }

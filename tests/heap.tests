@@ -52,6 +52,7 @@ test "the report counts cells, collections and handles" {
     used_cells: 6,
     allocated_cells: 10,
     handles: 2,
+    handle_slots: 3,
   }
 }
 
@@ -98,8 +99,28 @@ test "the report adds up what all the collections have done" {
       selections_performed: 2 * round,
       placeholders_skipped: round,
       handles: 3,
+      handle_slots: 4,
     }
 
     for selection in take selections { heap.release(selection) }
   }
+}
+
+test "released handles don't slow the pace, whichever handle is kept" {
+  var heap = LazyHeap<Int>.new()
+  var handles = List.filled_by(50_000, n => heap.item(n))
+  n = each(20, 49_999)
+  kept = handles.remove(n)
+  for handle in take handles { heap.release(handle) }
+  heap.collect()
+  expect heap.report().handles == 1 and heap.report().handle_slots == n + 1
+
+  for _ in 0..100_000 {
+    heap.release(heap.item(0))
+    expect heap.report().used_cells <= 8193
+  }
+
+  expect heap.get(kept) == n
+  heap.release(kept)
+  expect heap.report().handle_slots == 16
 }

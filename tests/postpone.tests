@@ -62,6 +62,22 @@ test "the handles that a computation leaves are released, and no others" {
   expect heap.get(heap.item(4)) == 4 and heap.get(other) == 2
 }
 
+test "vacant handle slots are still used after a computation has run" {
+  var heap = LazyHeap<Int>.new(each(paces))
+  vacated = List.filled_by(10, n => heap.item(n))
+  last = heap.item(10)
+  for handle in take vacated { heap.release(handle) }
+  for n in 0..100 {
+    good = heap.postpone(heap.item(n), careless_double)
+    bad = heap.postpone(heap.empty(), careless_double)
+    expect heap.get(good) == 2 * n
+    expect heap.get(bad) fails :not_an_item
+    heap.release(heap.pair(good, bad))
+  }
+
+  expect heap.report().handle_slots == 11 and heap.get(last) == 10
+}
+
 test "a computation that needs itself fails, and isn't run again" {
   var heap = LazyHeap<Int>.new(each(paces))
   (value, definition) = heap.declare()

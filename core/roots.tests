@@ -1,0 +1,56 @@
+import ../tests/memory { has_room }
+
+// `scope` adds some roots and removes one of them, as a program's function might, and then
+// truncates.
+type Step = add(Address) | remove(u8) | set(u8, Address) | scope(u8) | relocate
+
+test "the roots agree with a Map from slots to addresses" (steps: List<Step>) {
+  var roots = Roots.new(), plain = Map<u32, Address>()
+
+  // The table starts with as many slots as it always keeps.
+  for n in 0..min_slots { plain[roots.add(u32(n))] = u32(n) }
+  for step in steps {
+    held = plain.keys()
+    match step {
+      :add(address) => {
+        slot = roots.add(address)
+        expect not plain.has(slot)
+        plain[slot] = address
+      }
+      :remove(n) => if not held.is_empty() {
+        slot = held[n % held.size]
+        expect roots.remove(slot) == plain.swap_remove(slot)
+      }
+      :set(n, address) => if not held.is_empty() {
+        roots.set(held[n % held.size], address)
+        plain[held[n % held.size]] = address
+      }
+      :scope(n) => {
+        added = List.filled_by(1 + n % 4, _ => roots.add(0))
+        _ = roots.remove(added[n / 4 % added.size])
+        roots.truncate(held.size)
+      }
+      :relocate => {
+        roots.relocate(address => address +% 1)
+        for slot in held { plain[slot] +%= 1 }
+      }
+    }
+
+    expect roots.count() == plain.size and plain.all((slot, address) => roots.get(slot) == address)
+    expect roots.slot_count() == max(min_slots, Int(plain.keys().max() else 0) + 1)
+  }
+}
+
+test "a table's memory is given back once most of its slots have gone" {
+  var roots = Roots.new()
+  for _ in 0..50_000 { _ = roots.add(0) }
+  roots.truncate(20_000)
+  roots.give_back_memory()
+  expect has_room(edit roots.slots, 30_000)
+
+  roots.truncate(1)
+  roots.give_back_memory()
+  expect not has_room(edit roots.addresses, 100)
+  expect not has_room(edit roots.slots, 100)
+  expect not has_room(edit roots.positions, 100)
+}
