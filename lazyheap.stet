@@ -64,7 +64,7 @@ pub unique type LazyHeap<Item: Owned + Copy> {
   performs_selections: Bool,
   // A collection is due once there are this many cells.
   limit: Int,
-  // The most cells that have been alive since memory was last given back.
+  // The most cells that have been in use, garbage included, since memory was last given back.
   high_water: Size,
   // Its counts of cells and handles are as of the last collection.
   totals: Report,
@@ -203,6 +203,7 @@ pub fn LazyHeap.collect(edit self) {
   claim @totals.computations == old @totals.computations
 
   @totals = @report()
+  @high_water = max(@high_water, @cells.size)
   var collection = Collection.new(@cells.take(), @spare.take(), @performs_selections)
   @roots.relocate(address => collection.keep(address))
   for edit address in @stack { address = collection.keep(address) }
@@ -217,9 +218,14 @@ pub fn LazyHeap.collect(edit self) {
   @totals.live_cells = @cells.size
   @totals.peak_live_cells = max(@totals.peak_live_cells, @cells.size)
   @limit = next_limit(@pace, @cells.size, @roots.count())
-  @high_water = max(@high_water, @cells.size)
-  if @high_water > 4 * (@cells.size + min_allowance) { @give_back_memory() }
+  if @high_water > 4 * @room_needed() { @give_back_memory() }
   @roots.give_back_memory()
+}
+
+// How many cells are likely to be in use by the next collection.
+fn LazyHeap.room_needed(self) -> Int {
+  least = @cells.size + min_allowance
+  if @pace is :manual { least } else { max(least, @limit) }
 }
 
 // Otherwise both spaces would stay as large as they've ever been.

@@ -47,3 +47,17 @@ test "a collection frees the table of a crowd of handles that has come and gone"
   heap.collect()
   expect sim.bytes_allocated(() => for _ in 0..1000 { _ = heap.share(item) }) > 0
 }
+
+test "memory that only ever held garbage is given back too" {
+  var heap = LazyHeap<Int>.new(:manual)
+  heap.release(heap.list(List.filled(50_000, 0)))
+  heap.collect()
+  expect not has_room(edit heap.cells, 100) and not has_room(edit heap.spare, 100)
+}
+
+test "memory that the pace is going to use again is kept" {
+  var heap = LazyHeap<Int>.new(:every(100_000))
+  for _ in 0..2 { heap.release(heap.list(List.filled(50_001, 0))) }
+  heap.collect()
+  expect has_room(edit heap.cells, 100_000) and has_room(edit heap.spare, 100_000)
+}
