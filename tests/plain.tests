@@ -22,9 +22,16 @@ pub type Node =
   | span_below_five(Int)
   | partition_even(Int)
   | postponed_tail(Int)
+  | postponed_head(Int)
+  | postponed_split(Int)
+  | postponed_swap(Int)
+  | postponed_rescue(Int)
 
 // The name of the package's Problem, or "too_long" for a search that may never end.
 pub data Stuck { reason: Text }
+
+// The item that stands for a failure which a program has caught.
+pub fn code_of(reason: Str) -> Int { -reason.bytes.sum(byte => Int(byte)) }
 
 pub type Plain { pub nodes: List<Node>, busy: Set<Int> }
 
@@ -120,16 +127,37 @@ fn Plain.work_out(edit self, at: Int) -> Node {
       :pair(even, @add(:cons(head, odd)))
     }
     // A program's own computation runs once, even if it fails.
-    :postponed_tail(list) => {
-      opened = @open(list) catch stuck {
+    else => {
+      built = @build(node) catch stuck {
         @nodes[at] = :broken(stuck.reason)
         fail stuck
       }
 
-      (_, tail) = opened else return :empty
-      @nodes[at] = :same_as(tail)
-      @value(tail)
+      @nodes[at] = built
+      @work_out(at)
     }
+  }
+}
+
+fn Plain.build(edit self, node: Node) -> Node {
+  match node {
+    :postponed_tail(list) => if @open(list) is some((_, tail)) { :same_as(tail) } else { :empty }
+    :postponed_head(list) => if @next(list) is some((n, _)) { :item(n) } else { :empty }
+    :postponed_split(list) => {
+      (n, tail) = @next(list) else return :pair(@add(:empty), @add(:empty))
+      :pair(@add(:cons(@add(:item(n)), @add(:empty))), tail)
+    }
+    :postponed_swap(pair) => :pair(@add(:second(pair)), @add(:first(pair)))
+    :postponed_rescue(list) => {
+      next = @next(list) catch stuck {
+        if stuck.reason == "too_long" { fail stuck }
+        return :cons(@add(:item(code_of(stuck.reason))), list)
+      }
+
+      (n, tail) = next else return :empty
+      :cons(@add(:item(n)), @add(:postponed_rescue(tail)))
+    }
+    else => panic("the node isn't a program's own computation")
   }
 }
 

@@ -1,10 +1,31 @@
 // Random programs give the plain version's items and failures, whenever collections happen. They
-// share values, define them in terms of each other, and sometimes use one of the wrong kind.
+// share values, define them in terms of each other, and sometimes use one of the wrong kind. Their
+// own postponed functions build values and catch failures.
 
-import lazyheap { Definition, Lazy, LazyHeap, Pace }
+import lazyheap { Definition, Lazy, LazyHeap, Pace, Problem }
 import random
-import ./helpers { is_below, is_multiple, live_cells, naturals, paces, plus }
-import ./plain { Node, Plain }
+import ./helpers { paces }
+import ./plain { Node, Plain, code_of }
+
+// Each program runs with Ints as its items, and with items that own memory.
+trait Numbered {
+  of_number(n: Int) -> Self
+  number(self) -> Int
+}
+
+data Title { text: Text }
+
+Int is Numbered {
+  fn of_number(n: Int) -> Int { n }
+  fn number(self) -> Int { self }
+}
+
+Title is Numbered {
+  fn of_number(n: Int) -> Title { Title { text: "The track whose number is {n}" } }
+  fn number(self) -> Int {
+    @text.words().last()?.to_int() else panic("the title was damaged")
+  }
+}
 
 // A program's values are numbered in the order that they're made.
 type Make =
@@ -16,6 +37,10 @@ type Make =
   | append(Int, Int)
   | interleave(Int, Int)
   | tail(Int)
+  | rescue(Int)
+  | head_onto(Int, Int)
+  | split_head(Int)
+  | swap(Int)
   | first(Int)
   | second(Int)
   | pair(Int, Int)
@@ -34,19 +59,20 @@ fn random_program(seed: Int) -> List<Step> {
     count = lists.size + pairs.size
     (a, b) = (pick(edit rng, lists, count), pick(edit rng, lists, count))
     (pair, n) = (pick(edit rng, pairs, count), rng.below(6))
-    of_lists: List<Make> = [:finite(n), :declared, :map(a), :filter(a), :tail(a)]
+    of_lists: List<Make> = [:finite(n), :declared, :map(a), :filter(a)]
+    of_own: List<Make> = [:tail(a), :rescue(a), :rescue(a), :head_onto(a, b)]
     of_both: List<Make> = [:append(a, b), :interleave(a, b), :first(pair), :second(pair)]
-    of_pairs: List<Make> = [:pair(a, b), :split_at(a, n), :span(a), :partition(a)]
-    of_nested: List<Make> = [:declared, :pair(pair, pair), :second(pair)]
+    of_pairs: List<Make> = [:pair(a, b), :split_at(a, n), :span(a), :partition(a), :split_head(a)]
+    of_nested: List<Make> = [:declared, :pair(pair, pair), :second(pair), :swap(pair)]
     others: List<Step> = [:define(a), :define(a), :define(pair), :forget(b), :collect, :collect]
     match rng.below(12) {
       0..=3 => {
         lists.push(count)
-        steps.push(:make((of_lists + of_both + of_both)[rng.below(13)]))
+        steps.push(:make((of_lists + of_own + of_both + of_both)[rng.below(16)]))
       }
       4..=5 => {
         pairs.push(count)
-        steps.push(:make((of_pairs + of_nested)[rng.below(7)]))
+        steps.push(:make((of_pairs + of_nested)[rng.below(9)]))
       }
       6..=8 => steps.push(others[rng.below(others.size)])
       else => steps.extend(List.filled(1 + n, Step.play(a)))
@@ -105,6 +131,10 @@ fn plain_node(edit plain: Plain, values: [Int], make: Make) -> Node {
     :append(a, b) => :append(values[a], values[b])
     :interleave(a, b) => :interleave(values[a], values[b])
     :tail(a) => :postponed_tail(values[a])
+    :rescue(a) => :postponed_rescue(values[a])
+    :head_onto(a, b) => :cons(plain.add(:postponed_head(values[a])), values[b])
+    :split_head(a) => :postponed_split(values[a])
+    :swap(a) => :postponed_swap(values[a])
     :first(a) => :first(values[a])
     :second(a) => :second(values[a])
     :pair(a, b) => :pair(values[a], values[b])
@@ -115,8 +145,8 @@ fn plain_node(edit plain: Plain, values: [Int], make: Make) -> Node {
 }
 
 // Returns what each `play` gave, and how many computations that took.
-fn run(steps: [Step], pace: Pace) -> (List<Text>, Int) {
-  var heap = LazyHeap<Int>.new(pace), values = List<Lazy>(), heard = List<Text>()
+fn run<Item: Owned + Copy + Numbered>(steps: [Step], pace: Pace) -> (List<Text>, Int) {
+  var heap = LazyHeap<Item>.new(pace), values = List<Lazy>(), heard = List<Text>()
   var undefined = List<Definition>()
   for step in steps {
     match step {
@@ -139,64 +169,108 @@ fn run(steps: [Step], pace: Pace) -> (List<Text>, Int) {
           continue
         }
 
-        heard.push(if next is some(item) { "{item}" } else { "end" })
+        heard.push(if next is some(item) { "{item.number()}" } else { "end" })
       }
     }
   }
 
   for definition in take undefined { heap.define(definition, heap.empty()) }
   for value in take values { heap.release(value) }
-  expect live_cells(edit heap) == 0
+  heap.collect()
+  expect heap.report().live_cells == 0 and heap.report().handles == 0
   (heard, heap.report().computations)
 }
 
-fn make_value(
-  edit heap: LazyHeap<Int>,
+fn make_value<Item: Owned + Copy + Numbered>(
+  edit heap: LazyHeap<Item>,
   values: [Lazy],
   edit undefined: List<Definition>,
   make: Make,
 ) -> Lazy {
   match make {
-    :finite(size) => heap.list(List.filled_by(size, n => n))
-    :naturals => naturals(edit heap)
+    :finite(size) => heap.list(List.filled_by(size, n => Item.of_number(n)))
+    :naturals => heap.iterate(Item.of_number(0), plus_one<Item>)
     :declared => {
       (value, definition) = heap.declare()
       undefined.push(definition)
       value
     }
-    :map(a) => heap.map(heap.share(values[a]), plus(_, 1))
-    :filter(a) => heap.filter(heap.share(values[a]), is_multiple(_, 2))
+    :map(a) => heap.map(heap.share(values[a]), plus_one<Item>)
+    :filter(a) => heap.filter(heap.share(values[a]), is_even<Item>)
     :append(a, b) => heap.append(heap.share(values[a]), heap.share(values[b]))
     :interleave(a, b) => heap.interleave(heap.share(values[a]), heap.share(values[b]))
-    :tail(a) => heap.postpone(heap.share(values[a]), tail_of)
+    :tail(a) => heap.postpone(heap.share(values[a]), tail_of<Item>)
+    :rescue(a) => heap.postpone(heap.share(values[a]), rescue<Item>)
+    :head_onto(a, b) =>
+      heap.cons(heap.postpone(heap.share(values[a]), head_of<Item>), heap.share(values[b]))
+    :split_head(a) => heap.postpone(heap.share(values[a]), split_head<Item>)
+    :swap(a) => heap.postpone(heap.share(values[a]), swap_halves<Item>)
     :first(a) => heap.first(heap.share(values[a]))
     :second(a) => heap.second(heap.share(values[a]))
     :pair(a, b) => heap.pair(heap.share(values[a]), heap.share(values[b]))
     :split_at(a, count) => heap.split_at(heap.share(values[a]), count)
-    :span(a) => heap.span(heap.share(values[a]), is_below(_, 5))
-    :partition(a) => heap.partition(heap.share(values[a]), is_multiple(_, 2))
+    :span(a) => heap.span(heap.share(values[a]), is_below_five<Item>)
+    :partition(a) => heap.partition(heap.share(values[a]), is_even<Item>)
   }
 }
 
-fn tail_of(edit heap: LazyHeap<Int>, take list: Lazy) -> Lazy {
+fn plus_one<Item: Numbered>(item: Item) -> Item { Item.of_number(item.number() + 1) }
+fn is_even<Item: Numbered>(item: Item) -> Bool { item.number() % 2 == 0 }
+fn is_below_five<Item: Numbered>(item: Item) -> Bool { item.number() < 5 }
+
+fn tail_of<Item: Owned + Copy>(edit heap: LazyHeap<Item>, take list: Lazy) -> Lazy {
   var rest = list
   _ = heap.next_lazy(edit rest)
   rest
+}
+
+// For an empty list, this gives a value of the wrong kind.
+fn head_of<Item: Owned + Copy>(edit heap: LazyHeap<Item>, take list: Lazy) -> Lazy {
+  var rest = list
+  heap.item(heap.next(edit rest) else return rest)
+}
+
+fn split_head<Item: Owned + Copy>(edit heap: LazyHeap<Item>, take list: Lazy) -> Lazy {
+  var rest = list
+  head = heap.next(edit rest) else return heap.pair(heap.empty(), rest)
+  heap.pair(heap.list([head]), rest)
+}
+
+fn swap_halves<Item: Owned + Copy>(edit heap: LazyHeap<Item>, take pair: Lazy) -> Lazy {
+  (first, second) = heap.halves(pair)
+  heap.pair(second, first)
+}
+
+// Copies a list. Where that fails, it puts in the failure's code, and goes on with what failed.
+fn rescue<Item: Owned + Copy + Numbered>(edit heap: LazyHeap<Item>, take list: Lazy) -> Lazy {
+  var rest = list
+  next = heap.next(edit rest) catch problem {
+    return heap.cons(heap.item(Item.of_number(code_of(problem.name))), rest)
+  }
+
+  item = next else return heap.empty()
+  heap.cons(heap.item(item), heap.postpone(rest, rescue<Item>))
 }
 
 test "a program gives the same items, for the same work, whenever collections happen" (seed: u32) {
   program = random_program(seed)
   (expected, size) = run_plain(program)
   steps = program[..size]
-  (heard, computations) = run(steps.filter(step => step is not :collect), :manual)
+  (heard, computations) = run<Int>(steps.filter(step => step is not :collect), :manual)
   expect heard == expected
-  for pace in paces { expect run(steps, pace) == (expected, computations) }
+  for pace in paces {
+    expect run<Int>(steps, pace) == (expected, computations)
+    expect run<Title>(steps, pace) == (expected, computations)
+  }
 }
 
 test "the random programs give many items, and meet every kind of failure" {
   heard = List.filled_by(100, seed => run_plain(random_program(seed)).0).flat_map(each => each)
   expect heard.count(text => text.to_int() is not none) > heard.size / 4
-  for outcome in ["end", "depends_on_itself", "not_defined", "not_a_list", "not_a_pair"] {
-    expect heard.has(outcome)
+  expect heard.has("end") and Problem.all.all(problem => heard.has(problem.name))
+
+  // These are failures that a program's function caught.
+  for problem in [Problem.depends_on_itself, :not_defined, :not_a_list] {
+    expect heard.has("{code_of(problem.name)}")
   }
 }
