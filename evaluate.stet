@@ -200,6 +200,8 @@ inline fn LazyHeap.later(edit self, work: Work) -> Address {
 
 // Ends the newest work by writing a new value over it.
 inline fn LazyHeap.finish(edit self, at: Address, take value: Cell<Item>) {
+  proved require is_direct(value)
+
   @totals.computations += 1
   @cells[at] = value
   _ = @stack.pop()
@@ -223,31 +225,61 @@ inline fn LazyHeap.finish_as(edit self, at: Address, value: Address) {
   _ = @stack.pop()
 }
 
+// For each finished placeholder, how many others have been finished since.
+spec data Ages { by_address: List<Int> = [] }
+
+spec fn Ages.of(self, address: Int) -> Int { max(0, @by_address.get(address) else 0) }
+
+spec fn Ages.after_finishing(self, placeholder: Address, cell_count: Int) -> Ages {
+  Ages {
+    by_address: range_list(0, cell_count)
+      .map(at => if at == placeholder { 0 } else { @of(at) + 1 }),
+  }
+}
+
 // Finishes a placeholder. Its value needn't be computed yet, so a long chain of selections takes no
-// room on the stack. This never closes a loop of finished placeholders, which would hang follow.
+// room on the stack.
 inline fn LazyHeap.point(edit self, placeholder: Address, value: Address) {
   end = @follow(value)
   if end == placeholder {
     @cells[placeholder] = :failed(:depends_on_itself)
   } else {
     @cells[placeholder] = :finished(end)
+    @ages = proof_only(@ages.after_finishing(placeholder, @cells.size))
   }
 }
 
 // Returns the cell that an address leads to, past any finished placeholders.
 inline fn LazyHeap.follow(edit self, address: Address) -> Address {
+  claim terminates
+  claim @cells.get(result) is not some(:finished(_))
+
   :finished(next) = @cells[address] else return address
   if @cells[next] is :finished(_) { @shorten(address) } else { next }
 }
 
 // Points each placeholder in a chain at the chain's end, so that nobody walks it twice.
 fn LazyHeap.shorten(edit self, start: Address) -> Address {
+  claim @cells.get(result) is not some(:finished(_))
+
   var end = start, at = start
-  while @cells[end] is :finished(next) { end = next }
+  while @cells[end] is :finished(next) {
+    decreases @steps_from(end)
+
+    end = next
+  }
+
   while @cells[at] is :finished(next) {
+    decreases @steps_from(at)
+
     @cells[at] = :finished(end)
     at = next
   }
 
   end
+}
+
+// A limit on how many finished placeholders lie ahead of an address.
+spec fn LazyHeap.steps_from(self, at: Address) -> Int {
+  if @cells.get(at) is some(:finished(_)) { @ages.of(at) + 1 } else { 0 }
 }

@@ -5,7 +5,7 @@ pub module
 
 part evaluate, lists
 
-import ./core/cells { Address, Cell, Side, Work, allocate }
+import ./core/cells { Address, Cell, Side, Work, allocate, is_direct, is_mark }
 import ./core/collector { Collection }
 import ./core/roots { Roots }
 
@@ -68,7 +68,15 @@ pub unique type LazyHeap<Item: Owned + Copy> {
   high_water: Size,
   // Its counts of cells and handles are as of the last collection.
   totals: Report,
+  ages: ProofOnly<Ages> = proof_only(Ages {}),
 }
+  claim every cell in @cells { not is_mark(cell) }
+  // There's no loop of finished placeholders, since one only ever leads to a younger one.
+  claim every at, cell in @cells {
+    if cell is :finished(next) and @cells.get(next) is some(:finished(_)) {
+      @ages.of(next) < @ages.of(at)
+    }
+  }
 
 // Turn performs_selections off only to measure what it saves.
 pub fn LazyHeap.new(pace: Pace = :automatic, performs_selections: Bool = true) -> LazyHeap<Item> {
@@ -264,6 +272,8 @@ fn LazyHeap.hold(edit self, address: Address) -> Lazy {
 }
 
 inline fn LazyHeap.hold_new(edit self, take cell: Cell<Item>) -> Lazy {
+  proved require is_direct(cell)
+
   @hold(allocate(edit @cells, cell))
 }
 

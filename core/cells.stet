@@ -71,6 +71,15 @@ pub type Cell<Item: Owned> =
   | passing
   | bypassed(Address)
 
+pub spec fn is_mark<Item: Owned>(cell: Cell<Item>) -> Bool {
+  cell is :moved(_) | :moved_pair(_, _, _) | :waiting(_, _) | :passing | :bypassed(_)
+}
+
+// A cell that's neither a finished placeholder nor one of the collector's marks.
+pub spec fn is_direct<Item: Owned>(cell: Cell<Item>) -> Bool {
+  cell is not :finished(_) and not is_mark(cell)
+}
+
 // Adds a cell at the end of a space.
 pub inline fn allocate<Item: Owned>(
   edit cells: List<Cell<Item>>,

@@ -5,7 +5,7 @@
 // pairs are computed, as in Wadler's "Fixing some space leaks with a garbage collector". It knows
 // nothing of the evaluator or of the program's functions, so it has no way to run other work.
 
-import ./cells { Address, Cell, Side, Work }
+import ./cells { Address, Cell, Side, Work, is_direct }
 
 // One collection. The caller passes each of its roots to keep, and then calls finish.
 pub type Collection<Item: Owned> {
@@ -43,6 +43,7 @@ pub fn Collection.new(
 pub fn Collection.keep(edit self, address: Address) -> Address {
   claim terminates
   claim @to.size >= old @to.size
+  claim every at, cell in old @to { identical(@to[at], cell) }
   claim @to.size + uncopied(@from) == old @to.size + uncopied(old @from)
 
   at = match @from[address] {
@@ -126,10 +127,12 @@ inline fn half_of<Item: Owned>(cell: Cell<Item>, side: Side) -> Address? {
 pub fn Collection.finish(take self) -> Collected<Item> {
   claim terminates
   claim result.live.size <= old @to.size + uncopied(old @from)
+  claim every cell in result.live { is_direct(cell) }
 
   var collection = self, scanned = 0
   while scanned < collection.to.size {
     invariant collection.to.size + uncopied(collection.from) == old @to.size + uncopied(old @from)
+    invariant every at in 0..scanned { is_direct(collection.to[at]) }
     decreases collection.to.size + uncopied(collection.from) - scanned
 
     collection.keep_parts(scanned)
