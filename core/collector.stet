@@ -5,7 +5,10 @@
 // pairs are computed, as in Wadler's "Fixing some space leaks with a garbage collector". It knows
 // nothing of the evaluator or of the program's functions, so it has no way to run other work.
 
-import ./cells { Address, Cell, Side, Work, is_direct }
+import ./cells { Address, Cell, Side, Work, is_direct, is_mark }
+import ./meaning { Snapshot, one_step }
+
+part proofs/collector
 
 // One collection. The caller passes each of its roots to keep, and then calls finish.
 pub type Collection<Item: Owned> {
@@ -17,7 +20,12 @@ pub type Collection<Item: Owned> {
   functions: List<u32> = [],
   placeholders_skipped: Int = 0,
   selections_performed: Int = 0,
+  // The old space as it was at first.
+  pub readonly before: ProofOnly<Snapshot<Item>>,
 }
+  claim @before.performs_selections == @performs_selections and @trail.is_empty()
+  claim marks_are_true(@before, @from)
+  claim every at: Address { not is_open(@before, @from, at) }
 
 pub data Collected<Item: Owned> {
   live: List<Cell<Item>>,
@@ -35,8 +43,10 @@ pub fn Collection.new(
   performs_selections: Bool,
 ) -> Collection<Item> {
   require spare.is_empty()
+  proved require every cell in from { not is_mark(cell) }
 
-  Collection { from, to: spare, performs_selections }
+  before: ProofOnly<Snapshot<Item>> = proof_only(Snapshot { cells: from, performs_selections })
+  Collection { from, to: spare, performs_selections, before }
 }
 
 // Copies the value at an address unless it has been copied already, and returns its new address.
@@ -51,6 +61,7 @@ pub fn Collection.keep(edit self, address: Address) -> Address {
     else => address
   }
 
+  proof one_step(@before, at)
   new_address = u32(@to.size)
   match @from[at] {
     :moved(earlier) | :moved_pair(earlier, _, _) => return earlier
@@ -74,13 +85,43 @@ pub fn Collection.keep(edit self, address: Address) -> Address {
 fn Collection.settle(edit self, start: Address) -> Address {
   claim terminates
   claim uncopied(@from) == uncopied(old @from) and @to.size == old @to.size
-  claim only_shortcuts(old @from, @from)
+  claim only_shortcuts(old @from, @from) and identical(@before, old @before)
+
+  // It performs a selection just when the pair is computed, and gives the right half.
+  claim @before.target(result) == @before.target(start) and is_settled(@before, @from, result)
 
   var at = start
   loop {
     invariant uncopied(@from) == uncopied(old @from)
+    invariant marks_are_true(@before, @from)
+    invariant every other: Address {
+      if is_open(@before, @from, other) { @trail.has(other) }
+    }
+
+    invariant every marked in @trail {
+      @from.get(marked) is some(:passing | :waiting(_, _))
+        or (@from.get(marked) is some(:failed(_)) and @before.target(marked) is none)
+    }
+
+    invariant every j in 0..@trail.size {
+      every i in 0..j {
+        @trail[i] != @trail[j] and waits_for(@before, @from, @trail[i], @trail[j])
+      }
+    }
+
+    invariant is_settled(@before, @from, at)
+      or every marked in @trail { waits_for(@before, @from, marked, at) }
+    invariant every i in 0..@trail.size {
+      @before.target(@trail[i])
+        == @before.target(if i == 0 { start } else { wanted(@from, @trail[i - 1]) })
+    }
+
+    invariant @before.target(at) == @before.target(
+      if @trail.is_empty() { start } else { wanted(@from, @trail[@trail.size - 1]) }
+    )
     decreases (@from.sum(cell => steps_left(cell)), @trail.size)
 
+    proof one_step(@before, at)
     match @from[at] {
       :finished(target) => {
         @placeholders_skipped += 1
@@ -103,6 +144,7 @@ fn Collection.settle(edit self, start: Address) -> Address {
 
     // Nothing more can be done for the cell at `at`, so it's what the last one on the trail needed.
     last = @trail.pop() else return at
+    proof one_step(@before, last)
     match @from[last] {
       :passing => @from[last] = :bypassed(at)
       :waiting(side, _) if half_of(@from[at], side) is some(half) => {
