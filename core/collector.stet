@@ -6,7 +6,7 @@
 // nothing of the evaluator or of the program's functions, so it has no way to run other work.
 
 import ./cells { Address, Cell, Side, Work, is_direct, is_mark }
-import ./meaning { Snapshot, one_step }
+import ./meaning { Move, Snapshot, has_no_ready_selection, one_step }
 
 part proofs/collector
 
@@ -15,17 +15,28 @@ pub type Collection<Item: Owned> {
   from: List<Cell<Item>>,
   to: List<Cell<Item>>,
   performs_selections: Bool,
+  // How many cells of the new space have been given their parts' new addresses.
+  scanned: Size = 0,
   // The cells that settle has marked and has yet to come back to.
   trail: List<Address> = [],
   functions: List<u32> = [],
   placeholders_skipped: Int = 0,
   selections_performed: Int = 0,
   // The old space as it was at first.
-  pub readonly before: ProofOnly<Snapshot<Item>>,
+  before: ProofOnly<Snapshot<Item>>,
+  origins: ProofOnly<List<Address>> = proof_only([]),
 }
   claim @before.performs_selections == @performs_selections and @trail.is_empty()
   claim marks_are_true(@before, @from)
   claim every at: Address { not is_open(@before, @from, at) }
+  claim @scanned <= @to.size and @to.size == @origins.size and links_agree(@from, @origins)
+  claim every at in 0..@scanned { @move().is_copy(@to[at], @origins[at]) }
+  claim every at in @scanned..@to.size { is_unscanned(@before, @to[at], @origins[at]) }
+  claim every at, cell in @to { is_not_ready(@before, cell, @origins[at]) }
+
+pub spec fn Collection.move(self) -> Move<Item> {
+  Move { before: @before, origins: @origins, functions: @functions }
+}
 
 pub data Collected<Item: Owned> {
   live: List<Cell<Item>>,
@@ -34,6 +45,7 @@ pub data Collected<Item: Owned> {
   functions: List<u32>,
   placeholders_skipped: Int,
   selections_performed: Int,
+  move: ProofOnly<Move<Item>>,
 }
 
 // The spare space is an empty one from the last collection, whose memory is used again.
@@ -54,6 +66,7 @@ pub fn Collection.keep(edit self, address: Address) -> Address {
   claim terminates
   claim @to.size >= old @to.size
   claim every at, cell in old @to { identical(@to[at], cell) }
+  claim @is_extension_of(old self) and @move().stands_for(result, address)
   claim @to.size + uncopied(@from) == old @to.size + uncopied(old @from)
 
   at = match @from[address] {
@@ -76,6 +89,7 @@ pub fn Collection.keep(edit self, address: Address) -> Address {
     else => @to.push(replace(edit @from[at], :moved(new_address)))
   }
 
+  @origins = proof_only(@origins + [at])
   new_address
 }
 
@@ -85,7 +99,7 @@ pub fn Collection.keep(edit self, address: Address) -> Address {
 fn Collection.settle(edit self, start: Address) -> Address {
   claim terminates
   claim uncopied(@from) == uncopied(old @from) and @to.size == old @to.size
-  claim only_shortcuts(old @from, @from) and identical(@before, old @before)
+  claim only_shortcuts(old @from, @from)
 
   // It performs a selection just when the pair is computed, and gives the right half.
   claim @before.target(result) == @before.target(start) and is_settled(@before, @from, result)
@@ -93,7 +107,7 @@ fn Collection.settle(edit self, start: Address) -> Address {
   var at = start
   loop {
     invariant uncopied(@from) == uncopied(old @from)
-    invariant marks_are_true(@before, @from)
+    invariant marks_are_true(@before, @from) and links_agree(@from, @origins)
     invariant every other: Address {
       if is_open(@before, @from, other) { @trail.has(other) }
     }
@@ -170,26 +184,37 @@ pub fn Collection.finish(take self) -> Collected<Item> {
   claim terminates
   claim result.live.size <= old @to.size + uncopied(old @from)
   claim every cell in result.live { is_direct(cell) }
+  claim if old @performs_selections { has_no_ready_selection(result.live) }
+  claim result.move.gives(result.live) and result.move.functions == result.functions
+  claim identical(result.move.before, old @before)
+  claim (old @origins).is_prefix_of(result.move.origins)
 
-  var collection = self, scanned = 0
-  while scanned < collection.to.size {
+  var collection = self
+  while collection.scanned < collection.to.size {
     invariant collection.to.size + uncopied(collection.from) == old @to.size + uncopied(old @from)
-    invariant every at in 0..scanned { is_direct(collection.to[at]) }
-    decreases collection.to.size + uncopied(collection.from) - scanned
+    invariant identical(collection.before, old @before)
+    invariant (old @origins).is_prefix_of(collection.origins)
+    decreases collection.to.size + uncopied(collection.from) - collection.scanned
 
-    collection.keep_parts(scanned)
-    scanned += 1
+    collection.keep_parts()
   }
 
+  move: ProofOnly<Move<Item>> = proof_only(collection.move())
   Collection { from, to, functions, placeholders_skipped, selections_performed, .. } =
     take collection
   var spare = from
   spare.clear()
-  Collected { live: to, spare, functions, placeholders_skipped, selections_performed }
+  Collected { live: to, spare, functions, placeholders_skipped, selections_performed, move }
 }
 
-// Keeps the cells that a copied cell refers to, and gives it their new addresses.
-inline fn Collection.keep_parts(edit self, at: Int) {
+// Keeps the cells that the next copied cell refers to, and gives it their new addresses.
+inline fn Collection.keep_parts(edit self) {
+  proved require @scanned < @to.size
+  claim @scanned == old @scanned + 1 and identical(@before, old @before)
+  claim (old @origins).is_prefix_of(@origins)
+  claim @to.size + uncopied(@from) == old @to.size + uncopied(old @from)
+
+  at = @scanned
   match @to[at] {
     :item(_) | :empty | :count(_) | :undefined | :failed(_) => {}
     :cons(head, tail) => @to[at] = :cons(@keep(head), @keep(tail))
@@ -203,9 +228,15 @@ inline fn Collection.keep_parts(edit self, at: Int) {
     :finished(_) | :moved(_) | :moved_pair(_, _, _) | :waiting(_, _) | :passing | :bypassed(_) =>
       panic("this cell should have been skipped")
   }
+
+  @scanned += 1
 }
 
 inline fn Collection.keep_inputs(edit self, work: Work) -> Work {
+  claim @is_extension_of(old self) and @move().is_same_work(result, work)
+  claim @to.size + uncopied(@from) == old @to.size + uncopied(old @from)
+  claim every at, cell in old @to { identical(@to[at], cell) }
+
   match work {
     :select(side, source) => :select(side, @keep(source))
     :iterate(function, item) => :iterate(@keep(function), @keep(item))

@@ -1,6 +1,6 @@
 // What a heap's cells mean, for the collector's claims. None of this runs.
 
-import ./cells { Address, Cell, Side }
+import ./cells { Address, Cell, Side, Work }
 
 part proofs/meaning
 
@@ -28,5 +28,78 @@ spec fn Snapshot.target_within(self, at: Address, depth: Int) -> Address? {
       }
     }
     else => at
+  }
+}
+
+// How the heap after a collection corresponds to the heap before it.
+pub spec data Move<Item: Owned> {
+  before: Snapshot<Item>,
+  // The old address of each new cell, and the old position of each function that's kept.
+  origins: List<Address>,
+  functions: List<u32>,
+}
+
+// A new address has the value that an old one had. It's the copy of that one's target, or else both
+// are loops.
+pub spec fn Move.stands_for(self, new: Address, earlier: Address) -> Bool {
+  origin = @origins.get(new) else return false
+  match @before.target(earlier) {
+    some(target) => origin == target
+    none => @before.target(origin) is none
+  }
+}
+
+// A new cell is an old one, with each of its addresses replaced by one that stands for it. Only a
+// loop may become something else, which is the failure that reading it would give.
+pub spec fn Move.is_copy(self, cell: Cell<Item>, origin: Address) -> Bool {
+  if cell is :failed(:depends_on_itself) and @before.target(origin) is none { return true }
+  original = @before.cells.get(origin) else return false
+  match (cell, original) {
+    (:cons(a, b), :cons(old_a, old_b)) | (:pair(a, b), :pair(old_a, old_b)) =>
+      @stands_for(a, old_a) and @stands_for(b, old_b)
+    (:function(index), :function(old_index)) => @functions.get(index) == old_index
+    (:postponed(work), :postponed(old_work)) | (:running(work), :running(old_work)) =>
+      @is_same_work(work, old_work)
+    (:item(_) | :empty | :count(_) | :undefined | :failed(_), _) => identical(cell, original)
+    else => false
+  }
+}
+
+pub spec fn Move.is_same_work(self, work: Work, original: Work) -> Bool {
+  match (work, original) {
+    (:select(side, source), :select(old_side, old_source)) =>
+      side == old_side and @stands_for(source, old_source)
+    (:iterate(a, b), :iterate(old_a, old_b))
+      | (:apply(a, b), :apply(old_a, old_b))
+      | (:map(a, b), :map(old_a, old_b))
+      | (:filter(a, b), :filter(old_a, old_b))
+      | (:span(a, b), :span(old_a, old_b))
+      | (:partition(a, b), :partition(old_a, old_b))
+      | (:split_at(a, b), :split_at(old_a, old_b))
+      | (:append(a, b), :append(old_a, old_b))
+      | (:interleave(a, b), :interleave(old_a, old_b))
+      | (:build(a, b), :build(old_a, old_b)) => @stands_for(a, old_a) and @stands_for(b, old_b)
+    (:building, :building) => true
+    else => false
+  }
+}
+
+// Each new cell is a copy of an old one. None is copied twice, so what was shared is still shared.
+pub spec fn Move.gives(self, cells: [Cell<Item>]) -> Bool {
+  cells.size == @origins.size
+    and every at, cell in cells { @is_copy(cell, @origins[at]) }
+    and every j in 0..@origins.size {
+      every i in 0..j { @origins[i] != @origins[j] }
+    }
+}
+
+pub spec fn Move.gives_roots(self, roots: [Address], old_roots: [Address]) -> Bool {
+  roots.size == old_roots.size and every n, root in roots { @stands_for(root, old_roots[n]) }
+}
+
+// No postponed selection has a computed pair as its source.
+pub spec fn has_no_ready_selection<Item: Owned>(cells: [Cell<Item>]) -> Bool {
+  every cell in cells {
+    if cell is :postponed(:select(_, source)) { cells.get(source) is not some(:pair(_, _)) }
   }
 }

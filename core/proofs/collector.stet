@@ -64,3 +64,46 @@ spec fn waits_for<Item: Owned>(
   before.needs(wanted(from, earlier), later)
     or (from.get(earlier) is some(:waiting(_, source)) and source == later)
 }
+
+// Each moved cell has the address of its copy, and each copy has the address that it came from.
+spec fn links_agree<Item: Owned>(from: [Cell<Item>], origins: [Address]) -> Bool {
+  every at: Address {
+    if from.get(at) is some(:moved(new) | :moved_pair(new, _, _)) { origins.get(new) == at }
+  }
+    and every n, origin in origins {
+      from.get(origin) is some(:moved(new) | :moved_pair(new, _, _)) and new == n
+    }
+}
+
+// A cell of the new space whose addresses are still the old ones.
+spec fn is_unscanned<Item: Owned>(
+  before: Snapshot<Item>,
+  cell: Cell<Item>,
+  origin: Address,
+) -> Bool {
+  original = before.cells.get(origin) else return false
+  is_direct(cell)
+    and (identical(cell, original)
+      or (cell is :failed(:depends_on_itself) and before.target(origin) is none))
+}
+
+// If this was a selection, it couldn't be performed.
+spec fn is_not_ready<Item: Owned>(
+  before: Snapshot<Item>,
+  cell: Cell<Item>,
+  origin: Address,
+) -> Bool {
+  if before.performs_selections
+      and cell is :postponed(_)
+      and before.cells.get(origin) is some(:postponed(:select(side, source))) {
+    before.ready_half(side, source) is none
+  }
+}
+
+spec fn Collection.is_extension_of(self, earlier: Collection<Item>) -> Bool {
+  identical(@before, earlier.before)
+    and @scanned == earlier.scanned
+    and @functions == earlier.functions
+    and earlier.origins.size <= @origins.size
+    and every at, origin in earlier.origins { @origins[at] == origin }
+}
