@@ -200,7 +200,7 @@ inline fn LazyHeap.later(edit self, work: Work) -> Address {
 
 // Ends the newest work by writing a new value over it.
 inline fn LazyHeap.finish(edit self, at: Address, take value: Cell<Item>) {
-  proved require is_direct(value)
+  proved require is_direct(value) and value is not :function(_)
 
   @totals.computations += 1
   @cells[at] = value

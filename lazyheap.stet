@@ -7,6 +7,7 @@ part evaluate, lists
 
 import ./core/cells { Address, Cell, Side, Work, allocate, is_direct, is_mark }
 import ./core/collector { Collection }
+import ./core/meaning { Move, Snapshot, functions_are_distinct, has_no_ready_selection }
 import ./core/roots { Roots }
 
 pub type Problem = cells.Problem
@@ -71,6 +72,7 @@ pub unique type LazyHeap<Item: Owned + Copy> {
   ages: ProofOnly<Ages> = proof_only(Ages {}),
 }
   claim every cell in @cells { not is_mark(cell) }
+  claim functions_are_distinct(@cells, @functions.size)
   // There's no loop of finished placeholders, since one only ever leads to a younger one.
   claim every at, cell in @cells {
     if cell is :finished(next) and @cells.get(next) is some(:finished(_)) {
@@ -209,16 +211,20 @@ pub fn LazyHeap.collect(edit self) {
   claim terminates
   claim LazyHeap.step never called
   claim @totals.computations == old @totals.computations
+  claim any move: Move<Item> { @is_copy_of(old self, move) }
+  claim every cell in @cells { cell is not :finished(_) }
+  claim if @performs_selections { has_no_ready_selection(@cells) }
 
   @totals = @report()
   @high_water = max(@high_water, @cells.size)
   var collection = Collection.new(@cells.take(), @spare.take(), @performs_selections)
-  @roots.relocate(address => collection.keep(address))
-  for edit address in @stack { address = collection.keep(address) }
+  @roots.relocate(addresses => collection.keep_all(edit addresses))
+  collection.keep_all(edit @stack)
   collected = collection.finish()
+  spec witness = collected.move
   @cells = take collected.live
   @spare = take collected.spare
-  @functions = collected.functions.map(index => replace(edit @functions[index], :taken))
+  @functions = take_each(edit @functions, collected.functions)
 
   @totals.collections += 1
   @totals.selections_performed += collected.selections_performed
@@ -228,6 +234,63 @@ pub fn LazyHeap.collect(edit self) {
   @limit = next_limit(@pace, @cells.size, @roots.count())
   if @high_water > 4 * @room_needed() { @give_back_memory() }
   @roots.give_back_memory()
+  prove @is_copy_of(old self, witness)
+}
+
+spec fn LazyHeap.snapshot(self) -> Snapshot<Item> {
+  Snapshot { cells: @cells, performs_selections: @performs_selections }
+}
+
+// Every handle, every piece of running work and every cell means what it did, and has the same
+// functions.
+spec fn LazyHeap.is_copy_of(self, before: LazyHeap<Item>, move: Move<Item>) -> Bool {
+  identical(move.before, before.snapshot())
+    and move.gives(@cells)
+    and move.gives_roots(@stack, before.stack)
+    and every slot: u32 {
+      match before.roots.held(slot) {
+        some(earlier) => @roots.held(slot) is some(new) and move.stands_for(new, earlier)
+        none => @roots.held(slot) is none
+      }
+    }
+    and every new, earlier in move.functions {
+      new < @functions.size
+        and earlier < before.functions.size
+        and identical(@functions[new], before.functions[earlier])
+    }
+}
+
+// Moves the functions at these positions into a new list.
+fn take_each<Item: Owned + Copy>(
+  edit functions: [Function<Item>],
+  indexes: [u32],
+) -> List<Function<Item>> {
+  proved require every j in 0..indexes.size {
+    every i in 0..j { indexes[i] != indexes[j] }
+  }
+
+  claim result.size == indexes.size
+  claim every n, index in indexes {
+    index < functions.size and identical(result[n], (old functions)[index])
+  }
+
+  var taken = List<Function<Item>>()
+  for done, index in indexes {
+    invariant taken.size == done
+    invariant every n in 0..done {
+      indexes[n] < functions.size and identical(taken[n], (old functions)[indexes[n]])
+    }
+
+    invariant every n in done..indexes.size {
+      if indexes[n] < functions.size {
+        identical(functions[indexes[n]], (old functions)[indexes[n]])
+      }
+    }
+
+    taken.push(replace(edit functions[index], :taken))
+  }
+
+  taken
 }
 
 // How many cells are likely to be in use by the next collection.
@@ -272,7 +335,7 @@ fn LazyHeap.hold(edit self, address: Address) -> Lazy {
 }
 
 inline fn LazyHeap.hold_new(edit self, take cell: Cell<Item>) -> Lazy {
-  proved require is_direct(cell)
+  proved require is_direct(cell) and cell is not :function(_)
 
   @hold(allocate(edit @cells, cell))
 }

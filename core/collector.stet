@@ -6,11 +6,13 @@
 // nothing of the evaluator or of the program's functions, so it has no way to run other work.
 
 import ./cells { Address, Cell, Side, Work, is_direct, is_mark }
-import ./meaning { Move, Snapshot, has_no_ready_selection, one_step }
+import ./meaning {
+  Move, Snapshot, functions_are_distinct, has_no_ready_selection, one_step, uses_all_functions,
+}
 
 part proofs/collector
 
-// One collection. The caller passes each of its roots to keep, and then calls finish.
+// One collection. The caller passes each of its roots to keep or keep_all, and then calls finish.
 pub type Collection<Item: Owned> {
   from: List<Cell<Item>>,
   to: List<Cell<Item>>,
@@ -33,6 +35,8 @@ pub type Collection<Item: Owned> {
   claim every at in 0..@scanned { @move().is_copy(@to[at], @origins[at]) }
   claim every at in @scanned..@to.size { is_unscanned(@before, @to[at], @origins[at]) }
   claim every at, cell in @to { is_not_ready(@before, cell, @origins[at]) }
+  claim functions_are_distinct(@to[..@scanned], @functions.size)
+  claim uses_all_functions(@to[..@scanned], @functions.size)
 
 pub spec fn Collection.move(self) -> Move<Item> {
   Move { before: @before, origins: @origins, functions: @functions }
@@ -91,6 +95,18 @@ pub fn Collection.keep(edit self, address: Address) -> Address {
 
   @origins = proof_only(@origins + [at])
   new_address
+}
+
+// Keeps the value at each address, and changes the address to its new one.
+pub fn Collection.keep_all(edit self, edit addresses: [Address]) {
+  claim @is_extension_of(old self) and @move().gives_roots(addresses, old addresses)
+
+  for n in 0..addresses.size {
+    invariant @is_extension_of(old self) and addresses[n..] == (old addresses)[n..]
+    invariant every done in 0..n { @move().stands_for(addresses[done], (old addresses)[done]) }
+
+    addresses[n] = @keep(addresses[n])
+  }
 }
 
 // Returns the cell of the old space that stands for the value at an address. Each cell on the way
@@ -186,6 +202,8 @@ pub fn Collection.finish(take self) -> Collected<Item> {
   claim every cell in result.live { is_direct(cell) }
   claim if old @performs_selections { has_no_ready_selection(result.live) }
   claim result.move.gives(result.live) and result.move.functions == result.functions
+  claim functions_are_distinct(result.live, result.functions.size)
+  claim uses_all_functions(result.live, result.functions.size)
   claim identical(result.move.before, old @before)
   claim (old @origins).is_prefix_of(result.move.origins)
 

@@ -93,6 +93,24 @@ pub spec fn Move.gives(self, cells: [Cell<Item>]) -> Bool {
     }
 }
 
+// No two cells stand for the same function, and each stands for one that exists.
+pub spec fn functions_are_distinct<Item: Owned>(cells: [Cell<Item>], count: Int) -> Bool {
+  every j, cell in cells {
+    if cell is :function(index) {
+      index < count and every i in 0..j {
+        if cells[i] is :function(other) { other != index }
+      }
+    }
+  }
+}
+
+// Each of the functions has a cell.
+pub spec fn uses_all_functions<Item: Owned>(cells: [Cell<Item>], count: Int) -> Bool {
+  every index in 0..count {
+    any cell in cells { cell is :function(used) and used == index }
+  }
+}
+
 pub spec fn Move.gives_roots(self, roots: [Address], old_roots: [Address]) -> Bool {
   roots.size == old_roots.size and every n, root in roots { @stands_for(root, old_roots[n]) }
 }

@@ -90,9 +90,8 @@ pub fn Roots.truncate(edit self, count: Size) {
   @drop_vacant_end()
 }
 
-pub fn Roots.relocate(edit self, new_address: fn(Address) -> Address) {
-  for edit address in @addresses { address = new_address(address) }
-}
+// Lets a collection give all the held addresses their new values.
+pub fn Roots.relocate(edit self, update: fn(edit [Address])) { update(edit @addresses) }
 
 // Frees the table's spare room, if that's most of it.
 pub fn Roots.give_back_memory(edit self) {

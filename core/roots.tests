@@ -31,7 +31,7 @@ test "the roots agree with a Map from slots to addresses" (steps: List<Step>) {
         roots.truncate(held.size)
       }
       :relocate => {
-        roots.relocate(address => address +% 1)
+        roots.relocate(addresses => for edit address in addresses { address +%= 1 })
         for slot in held { plain[slot] +%= 1 }
       }
     }
