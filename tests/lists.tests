@@ -90,6 +90,27 @@ test "nothing is computed before it's needed, even by a collection" {
   expect heap.report().computations == 2
 }
 
+fn explode_check(_n: Int) -> Bool { panic("this was never needed") }
+
+fn explode_build(edit _heap: LazyHeap<Int>, take _list: Lazy) -> Lazy {
+  panic("this was never needed")
+}
+
+test "a collection calls no function of any kind, even if its input is ready and it's selected" {
+  var heap = LazyHeap<Int>.new(each(paces))
+  waiting = [
+    heap.map(heap.list([1]), explode),
+    heap.filter(heap.list([1]), explode_check),
+    heap.span(heap.list([1]), explode_check),
+    heap.partition(heap.list([1]), explode_check),
+    heap.postpone(heap.list([1]), explode_build),
+  ]
+
+  for value in waiting { _ = heap.halves(heap.share(value)) }
+  heap.collect()
+  expect heap.report().computations == 0 and heap.report().selections_performed == 0
+}
+
 test "a shared list is computed once" {
   var heap = LazyHeap<Int>.new(each(paces))
   var ahead = heap.map(naturals(edit heap), plus(_, 1))
