@@ -7,7 +7,7 @@ part evaluate, lists
 
 import ./core/cells { Address, Cell, Side, Work, allocate, is_direct, is_mark }
 import ./core/collector { Collection }
-import ./core/meaning { Move, Snapshot, functions_are_distinct, has_no_ready_selection }
+import ./core/meaning { Move, Snapshot, functions_are_distinct, has_no_ready_selection, has_parent }
 import ./core/roots { Roots }
 
 pub type Problem = cells.Problem
@@ -215,6 +215,15 @@ pub fn LazyHeap.collect(edit self) {
   claim every cell in @cells { cell is not :finished(_) }
   claim if @performs_selections { has_no_ready_selection(@cells) }
 
+  // Every cell that's kept can be reached, and the report counts just those.
+  claim every at in 0..@cells.size {
+    has_parent(@cells, at) or any root in @roots.addresses + @stack { root == at }
+  }
+
+  claim @totals.live_cells == @cells.size
+  claim @totals.peak_live_cells == max(old @totals.peak_live_cells, @cells.size)
+  claim @totals.collections == old @totals.collections + 1
+
   @totals = @report()
   @high_water = max(@high_water, @cells.size)
   var collection = Collection.new(@cells.take(), @spare.take(), @performs_selections)
@@ -308,6 +317,10 @@ fn LazyHeap.give_back_memory(edit self) {
 }
 
 pub fn LazyHeap.report(self) -> Report {
+  claim result.live_cells == @totals.live_cells
+    and result.peak_live_cells == @totals.peak_live_cells
+  claim result.used_cells == @cells.size and result.handles == @roots.addresses.size
+
   Report {
     ..@totals,
     used_cells: @cells.size,

@@ -7,7 +7,8 @@
 
 import ./cells { Address, Cell, Side, Work, is_direct, is_mark }
 import ./meaning {
-  Move, Snapshot, functions_are_distinct, has_no_ready_selection, one_step, uses_all_functions,
+  Move, Snapshot, functions_are_distinct, has_input, has_no_ready_selection, has_parent, refers_to,
+  one_step, uses_all_functions,
 }
 
 part proofs/collector
@@ -71,6 +72,7 @@ pub fn Collection.keep(edit self, address: Address) -> Address {
   claim @to.size >= old @to.size
   claim every at, cell in old @to { identical(@to[at], cell) }
   claim @is_extension_of(old self) and @move().stands_for(result, address)
+  claim @to.size == old @to.size or (@to.size == old @to.size + 1 and result == old @to.size)
   claim @to.size + uncopied(@from) == old @to.size + uncopied(old @from)
 
   at = match @from[address] {
@@ -100,10 +102,16 @@ pub fn Collection.keep(edit self, address: Address) -> Address {
 // Keeps the value at each address, and changes the address to its new one.
 pub fn Collection.keep_all(edit self, edit addresses: [Address]) {
   claim @is_extension_of(old self) and @move().gives_roots(addresses, old addresses)
+  claim every at in old @to.size..@to.size {
+    any address in addresses { address == at }
+  }
 
   for n in 0..addresses.size {
     invariant @is_extension_of(old self) and addresses[n..] == (old addresses)[n..]
     invariant every done in 0..n { @move().stands_for(addresses[done], (old addresses)[done]) }
+    invariant every at in old @to.size..@to.size {
+      any done in 0..n { addresses[done] == at }
+    }
 
     addresses[n] = @keep(addresses[n])
   }
@@ -201,6 +209,7 @@ pub fn Collection.finish(take self) -> Collected<Item> {
   claim result.live.size <= old @to.size + uncopied(old @from)
   claim every cell in result.live { is_direct(cell) }
   claim if old @performs_selections { has_no_ready_selection(result.live) }
+  claim every at in old @to.size..result.live.size { has_parent(result.live, at) }
   claim result.move.gives(result.live) and result.move.functions == result.functions
   claim functions_are_distinct(result.live, result.functions.size)
   claim uses_all_functions(result.live, result.functions.size)
@@ -212,6 +221,10 @@ pub fn Collection.finish(take self) -> Collected<Item> {
     invariant collection.to.size + uncopied(collection.from) == old @to.size + uncopied(old @from)
     invariant identical(collection.before, old @before)
     invariant (old @origins).is_prefix_of(collection.origins)
+    invariant every at in old @to.size..collection.to.size {
+      any parent in 0..collection.scanned { parent < at and refers_to(collection.to[parent], at) }
+    }
+
     decreases collection.to.size + uncopied(collection.from) - collection.scanned
 
     collection.keep_parts()
@@ -230,6 +243,8 @@ inline fn Collection.keep_parts(edit self) {
   proved require @scanned < @to.size
   claim @scanned == old @scanned + 1 and identical(@before, old @before)
   claim (old @origins).is_prefix_of(@origins)
+  claim every at in 0..old @scanned { identical(@to[at], (old @to)[at]) }
+  claim every at in old @to.size..@to.size { refers_to(@to[old @scanned], at) }
   claim @to.size + uncopied(@from) == old @to.size + uncopied(old @from)
 
   at = @scanned
@@ -252,6 +267,7 @@ inline fn Collection.keep_parts(edit self) {
 
 inline fn Collection.keep_inputs(edit self, work: Work) -> Work {
   claim @is_extension_of(old self) and @move().is_same_work(result, work)
+  claim every at in old @to.size..@to.size { has_input(result, at) }
   claim @to.size + uncopied(@from) == old @to.size + uncopied(old @from)
   claim every at, cell in old @to { identical(@to[at], cell) }
 

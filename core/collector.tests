@@ -122,6 +122,13 @@ fn fault(cells: [Cell<Int>], roots: [Address]) -> Text? {
     if cell is :item(_) and live.count(other => other == cell) > 1 { return "an item is doubled" }
   }
 
+  var reached = Set.of(new_roots)
+  for at, cell in live {
+    if not reached.has(u32(at)) { return "garbage is left" }
+    if cell is :pair(a, b) | :postponed(:append(a, b)) { reached.extend([a, b]) }
+    if cell is :postponed(:select(_, source)) { reached.add(source) }
+  }
+
   none
 }
 

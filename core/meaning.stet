@@ -121,3 +121,33 @@ pub spec fn has_no_ready_selection<Item: Owned>(cells: [Cell<Item>]) -> Bool {
     if cell is :postponed(:select(_, source)) { cells.get(source) is not some(:pair(_, _)) }
   }
 }
+
+pub spec fn refers_to<Item: Owned>(cell: Cell<Item>, address: Int) -> Bool {
+  match cell {
+    :cons(a, b) | :pair(a, b) => address == a or address == b
+    :postponed(work) | :running(work) => has_input(work, address)
+    else => false
+  }
+}
+
+pub spec fn has_input(work: Work, address: Int) -> Bool {
+  match work {
+    :select(_, source) => address == source
+    :iterate(a, b)
+      | :apply(a, b)
+      | :map(a, b)
+      | :filter(a, b)
+      | :span(a, b)
+      | :partition(a, b)
+      | :split_at(a, b)
+      | :append(a, b)
+      | :interleave(a, b)
+      | :build(a, b) => address == a or address == b
+    :building => false
+  }
+}
+
+// An earlier cell refers to this one. If that's so of all but the roots, there's no garbage.
+pub spec fn has_parent<Item: Owned>(cells: [Cell<Item>], at: Int) -> Bool {
+  any parent, cell in cells { parent < at and refers_to(cell, at) }
+}

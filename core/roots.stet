@@ -5,7 +5,7 @@ import ./cells { Address }
 
 // The held addresses are packed together, so a collection never visits a vacant slot.
 pub type Roots {
-  addresses: List<Address>,
+  pub readonly addresses: List<Address>,
   // The slots of those addresses, and after them the vacant ones.
   slots: List<u32>,
   // Where each slot is in those lists.
