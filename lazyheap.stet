@@ -7,7 +7,9 @@ part evaluate, lists
 
 import ./core/cells { Address, Cell, Side, Work, allocate, is_direct, is_mark }
 import ./core/collector { Collection }
-import ./core/meaning { Move, Snapshot, functions_are_distinct, has_no_ready_selection, has_parent }
+import ./core/meaning {
+  Move, Snapshot, functions_are_distinct, has_no_ready_selection, has_parent, same_items,
+}
 import ./core/roots { Roots }
 
 pub type Problem = cells.Problem
@@ -212,6 +214,14 @@ pub fn LazyHeap.collect(edit self) {
   claim LazyHeap.step never called
   claim @totals.computations == old @totals.computations
   claim any move: Move<Item> { @is_copy_of(old self, move) }
+
+  // No playlist loses, gains or reorders an item that's ready to be played.
+  claim every slot: u32 {
+    every count: Size {
+      identical(@ready_items(slot, count), (old self).ready_items(slot, count))
+    }
+  }
+
   claim every cell in @cells { cell is not :finished(_) }
   claim if @performs_selections { has_no_ready_selection(@cells) }
 
@@ -244,10 +254,24 @@ pub fn LazyHeap.collect(edit self) {
   if @high_water > 4 * @room_needed() { @give_back_memory() }
   @roots.give_back_memory()
   prove @is_copy_of(old self, witness)
+  prove every slot: u32 {
+    every count: Size {
+      identical(@ready_items(slot, count), (old self).ready_items(slot, count))
+    }
+  } by {
+    if @roots.held(slot) is some(new) and (old self).roots.held(slot) is some(earlier) {
+      same_items(witness, @snapshot(), new, earlier, count)
+    }
+  }
 }
 
 spec fn LazyHeap.snapshot(self) -> Snapshot<Item> {
   Snapshot { cells: @cells, performs_selections: @performs_selections }
+}
+
+spec fn LazyHeap.ready_items(self, slot: u32, count: Int) -> [Item] {
+  list = @roots.held(slot) else return []
+  @snapshot().ready_items(list, count)
 }
 
 // Every handle, every piece of running work and every cell means what it did, and has the same

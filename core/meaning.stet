@@ -31,6 +31,16 @@ spec fn Snapshot.target_within(self, at: Address, depth: Int) -> Address? {
   }
 }
 
+// Up to count items from the front of a list, as far as they can be read without running any work.
+pub spec fn Snapshot.ready_items(self, list: Address, count: Int) -> [Item] {
+  if count <= 0 { return [] }
+  some(:cons(head, tail)) = @cell_for(list) else return []
+  some(:item(item)) = @cell_for(head) else return []
+  [item] + @ready_items(tail, count - 1)
+}
+
+pub spec fn Snapshot.cell_for(self, at: Address) -> Cell<Item>? { @cells.get(try @target(at)) }
+
 // How the heap after a collection corresponds to the heap before it.
 pub spec data Move<Item: Owned> {
   before: Snapshot<Item>,
