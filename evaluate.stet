@@ -253,25 +253,35 @@ inline fn LazyHeap.point(edit self, placeholder: Address, value: Address) {
 inline fn LazyHeap.follow(edit self, address: Address) -> Address {
   claim terminates
   claim @cells.get(result) is not some(:finished(_))
+  claim result == end_of(old @cells, address) and only_shortened(old @cells, @cells)
 
+  proof one_step(placeholders_of(@cells), address)
   :finished(next) = @cells[address] else return address
+  proof one_step(placeholders_of(@cells), next)
   if @cells[next] is :finished(_) { @shorten(address) } else { next }
 }
 
 // Points each placeholder in a chain at the chain's end, so that nobody walks it twice.
 fn LazyHeap.shorten(edit self, start: Address) -> Address {
   claim @cells.get(result) is not some(:finished(_))
+  claim result == end_of(old @cells, start) and only_shortened(old @cells, @cells)
 
   var end = start, at = start
   while @cells[end] is :finished(next) {
+    invariant end_of(@cells, end) == end_of(@cells, start)
     decreases @steps_from(end)
 
+    proof one_step(placeholders_of(@cells), end)
     end = next
   }
 
+  proof one_step(placeholders_of(@cells), end)
   while @cells[at] is :finished(next) {
+    invariant end_of(old @cells, at) == end and only_shortened(old @cells, @cells)
     decreases @steps_from(at)
 
+    proof one_step(placeholders_of(old @cells), at)
+    proof one_step(placeholders_of(old @cells), end)
     @cells[at] = :finished(end)
     at = next
   }
@@ -282,4 +292,22 @@ fn LazyHeap.shorten(edit self, start: Address) -> Address {
 // A limit on how many finished placeholders lie ahead of an address.
 spec fn LazyHeap.steps_from(self, at: Address) -> Int {
   if @cells.get(at) is some(:finished(_)) { @ages.of(at) + 1 } else { 0 }
+}
+
+spec fn placeholders_of<Item: Owned>(cells: [Cell<Item>]) -> Snapshot<Item> {
+  Snapshot { cells, performs_selections: false }
+}
+
+// Where the chain of finished placeholders that starts at an address ends.
+spec fn end_of<Item: Owned>(cells: [Cell<Item>], at: Address) -> Address? {
+  placeholders_of(cells).target(at)
+}
+
+// All that has changed is that some finished placeholders point straight to their chain's end.
+spec fn only_shortened<Item: Owned>(before: [Cell<Item>], after: [Cell<Item>]) -> Bool {
+  after.size == before.size and every at: Address {
+    at >= before.size
+      or identical(after[at], before[at])
+      or (before[at] is :finished(_) and after[at] is :finished(end) and end_of(before, at) == end)
+  }
 }

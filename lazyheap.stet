@@ -8,7 +8,7 @@ part evaluate, lists
 import ./core/cells { Address, Cell, Side, Work, allocate, is_direct, is_mark }
 import ./core/collector { Collection }
 import ./core/meaning {
-  Move, Snapshot, functions_are_distinct, has_no_ready_selection, has_parent, same_items,
+  Move, Snapshot, functions_are_distinct, has_no_ready_selection, has_parent, one_step, same_items,
 }
 import ./core/roots { Roots }
 

@@ -274,3 +274,29 @@ test "the random programs give many items, and meet every kind of failure" {
     expect heard.has("{code_of(problem.name)}")
   }
 }
+
+// The steps that make a value, and then define the newest undefined one as that. The first three
+// values are the declared ones, and `count` have been made so far.
+fn definitions(count: Int) -> List<List<Step>> {
+  var makes: List<Make> = [:finite(1)]
+  for a in 0..3 {
+    makes.extend([:first(a), :second(a)])
+    for b in 0..3 { makes.push(:pair(a, b)) }
+  }
+
+  made = makes.map(make => List<Step>() + [:make(make), :define(count)])
+  made + List.filled_by(3, a => List<Step>() + [:make(:finite(0)), :define(a)])
+}
+
+test "any three values that are defined by each other can be read, loops and all" {
+  start = List.filled(3, Step.make(:declared)) + each(definitions(3))
+  (middles, lasts) = (definitions(4), definitions(5))
+  for middle in middles {
+    for last in lasts {
+      steps = start + middle + last + [:play(0), :play(1), :play(2), :play(0)]
+      (expected, size) = run_plain(steps)
+      expect size == steps.size
+      expect run<Int>(steps, :manual).0 == expected and run<Int>(steps, :every(0)).0 == expected
+    }
+  }
+}
