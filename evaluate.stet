@@ -255,9 +255,7 @@ inline fn LazyHeap.follow(edit self, address: Address) -> Address {
   claim @cells.get(result) is not some(:finished(_))
   claim result == end_of(old @cells, address) and only_shortened(old @cells, @cells)
 
-  proof one_step(placeholders_of(@cells), address)
   :finished(next) = @cells[address] else return address
-  proof one_step(placeholders_of(@cells), next)
   if @cells[next] is :finished(_) { @shorten(address) } else { next }
 }
 
@@ -275,13 +273,11 @@ fn LazyHeap.shorten(edit self, start: Address) -> Address {
     end = next
   }
 
-  proof one_step(placeholders_of(@cells), end)
   while @cells[at] is :finished(next) {
     invariant end_of(old @cells, at) == end and only_shortened(old @cells, @cells)
     decreases @steps_from(at)
 
     proof one_step(placeholders_of(old @cells), at)
-    proof one_step(placeholders_of(old @cells), end)
     @cells[at] = :finished(end)
     at = next
   }

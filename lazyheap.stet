@@ -71,6 +71,7 @@ pub unique type LazyHeap<Item: Owned + Copy> {
   high_water: Size,
   // Its counts of cells and handles are as of the last collection.
   totals: Report,
+  // Only the proof that there is no loop of finished placeholders uses this.
   ages: ProofOnly<Ages> = proof_only(Ages {}),
 }
   claim every cell in @cells { not is_mark(cell) }
@@ -309,11 +310,6 @@ fn take_each<Item: Owned + Copy>(
 
   var taken = List<Function<Item>>()
   for done, index in indexes {
-    invariant taken.size == done
-    invariant every n in 0..done {
-      indexes[n] < functions.size and identical(taken[n], (old functions)[indexes[n]])
-    }
-
     invariant every n in done..indexes.size {
       if indexes[n] < functions.size {
         identical(functions[indexes[n]], (old functions)[indexes[n]])

@@ -7,8 +7,8 @@
 
 import ./cells { Address, Cell, Side, Work, is_direct, is_mark }
 import ./meaning {
-  Move, Snapshot, functions_are_distinct, has_input, has_no_ready_selection, has_parent, refers_to,
-  one_step, uses_all_functions,
+  Move, Snapshot, functions_are_distinct, has_input, has_no_ready_selection, has_parent, one_step,
+  refers_to, uses_all_functions,
 }
 
 part proofs/collector
@@ -25,7 +25,7 @@ pub type Collection<Item: Owned> {
   functions: List<u32> = [],
   placeholders_skipped: Int = 0,
   selections_performed: Int = 0,
-  // The old space as it was at first.
+  // The old space as it was at first, and the old address of each cell in the new one.
   before: ProofOnly<Snapshot<Item>>,
   origins: ProofOnly<List<Address>> = proof_only([]),
 }
@@ -107,7 +107,7 @@ pub fn Collection.keep_all(edit self, edit addresses: [Address]) {
   }
 
   for n in 0..addresses.size {
-    invariant @is_extension_of(old self) and addresses[n..] == (old addresses)[n..]
+    // An address that's done stays right, since later calls only add cells.
     invariant every done in 0..n { @move().stands_for(addresses[done], (old addresses)[done]) }
     invariant every at in old @to.size..@to.size {
       any done in 0..n { addresses[done] == at }
@@ -130,8 +130,9 @@ fn Collection.settle(edit self, start: Address) -> Address {
 
   var at = start
   loop {
-    invariant uncopied(@from) == uncopied(old @from)
     invariant marks_are_true(@before, @from) and links_agree(@from, @origins)
+
+    // The trail has the cells that are marked and not yet settled, and any that closed a loop.
     invariant every other: Address {
       if is_open(@before, @from, other) { @trail.has(other) }
     }
@@ -141,6 +142,7 @@ fn Collection.settle(edit self, start: Address) -> Address {
         or (@from.get(marked) is some(:failed(_)) and @before.target(marked) is none)
     }
 
+    // Each waits for all that come after it, so to meet one again is to find a loop.
     invariant every j in 0..@trail.size {
       every i in 0..j {
         @trail[i] != @trail[j] and waits_for(@before, @from, @trail[i], @trail[j])
@@ -149,6 +151,8 @@ fn Collection.settle(edit self, start: Address) -> Address {
 
     invariant is_settled(@before, @from, at)
       or every marked in @trail { waits_for(@before, @from, marked, at) }
+
+    // Each has the target that the one before it wants, and `at` has the one that the last wants.
     invariant every i in 0..@trail.size {
       @before.target(@trail[i])
         == @before.target(if i == 0 { start } else { wanted(@from, @trail[i - 1]) })

@@ -50,11 +50,6 @@ proof fn answers_grow<Item: Owned>(heap: Snapshot<Item>, depth: Int, count: Int)
   }
 }
 
-proof fn stays_stable<Item: Owned>(heap: Snapshot<Item>, depth: Int) {
-  require depth >= 0, heap.is_stable(depth)
-  claim heap.is_stable(depth + 1)
-}
-
 // Each further level answers at least one more cell, until one changes nothing.
 proof fn becomes_stable<Item: Owned>(heap: Snapshot<Item>, depth: Int) {
   require depth >= 1
@@ -62,10 +57,7 @@ proof fn becomes_stable<Item: Owned>(heap: Snapshot<Item>, depth: Int) {
   decreases depth
 
   answers_grow(heap, depth, heap.cells.size)
-  if depth > 1 {
-    becomes_stable(heap, depth - 1)
-    if heap.is_stable(depth - 1) { stays_stable(heap, depth - 1) }
-  }
+  if depth > 1 { becomes_stable(heap, depth - 1) }
 }
 
 // A cell without a target really is a loop, and not just a long chain.
@@ -79,7 +71,6 @@ proof fn depth_is_enough<Item: Owned>(heap: Snapshot<Item>, depth: Int) {
     becomes_stable(heap, depth)
   } else {
     depth_is_enough(heap, depth - 1)
-    stays_stable(heap, depth - 1)
   }
 }
 
@@ -143,10 +134,9 @@ pub proof fn one_step<Item: Owned>(heap: Snapshot<Item>, at: Address) {
 
   depth = heap.cells.size + 1
   depth_is_enough(heap, depth)
-  prove heap.target(at) == heap.target_within(at, depth + 1)
-  prove heap.target(at) is none or heap.target_within(at, heap.height(at)) is not none
   if heap.cells.get(at) is some(:finished(next)) { needs_if_shallower(heap, at, next) }
   if heap.performs_selections and heap.cells.get(at) is some(:postponed(:select(side, source))) {
+    // A selection needs its source, and then the half that it gives.
     needs_if_shallower(heap, at, source)
     if heap.ready_half(side, source) is some(half) {
       if heap.target(at) is not none { deeper_is_same(heap, source, heap.height(at) - 1, depth) }
@@ -189,8 +179,6 @@ proof fn same_kind<Item: Owned>(
   }
 
   has_no_shortcuts(move, after, new, after.cells.size + 1)
-  one_step(after, new)
-  one_step(move.before, move.origins[new])
 }
 
 pub proof fn same_items<Item: Owned>(
@@ -204,7 +192,6 @@ pub proof fn same_items<Item: Owned>(
   claim identical(after.ready_items(new, count), move.before.ready_items(earlier, count))
   decreases max(count, 0)
 
-  same_kind(move, after, new, earlier)
   if count > 0
       and after.cell_for(new) is some(:cons(head, tail))
       and move.before.cell_for(earlier) is some(:cons(old_head, old_tail)) {
