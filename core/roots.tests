@@ -53,4 +53,8 @@ test "a table's memory is given back once most of its slots have gone" {
   expect not has_room(edit roots.addresses, 100)
   expect not has_room(edit roots.slots, 100)
   expect not has_room(edit roots.positions, 100)
+
+  // It's only done once, so the room that has_room just made is kept.
+  roots.give_back_memory()
+  expect has_room(edit roots.slots, 100)
 }

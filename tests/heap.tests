@@ -63,6 +63,13 @@ test "each pace collects when it says" {
   expect heap.report().collections == collections
 }
 
+test "a fixed pace counts only new cells, however many are alive" {
+  var heap = LazyHeap<Int>.new(:every(100))
+  _ = heap.list(List.filled(1000, 0))
+  for n in 0..1000 { heap.release(heap.item(n)) }
+  expect heap.report().collections == 11
+}
+
 test "the automatic pace collects less often as the live heap grows" {
   var heap = LazyHeap<Int>.new()
   var list = heap.empty()

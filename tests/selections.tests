@@ -89,6 +89,15 @@ test "a selection that has been computed leaves nothing behind" {
   expect live_cells(edit heap) == 1 and heap.report().placeholders_skipped == 1
 }
 
+test "a shared selection or placeholder is counted once" {
+  var heap = LazyHeap<Int>.new(:manual)
+  (computed, waiting) = heap.halves(heap.pair(heap.item(1), heap.item(2)))
+  expect heap.get(computed) == 1
+  _ = heap.pair(heap.share(computed), heap.share(waiting))
+  heap.collect()
+  expect heap.report().placeholders_skipped == 1 and heap.report().selections_performed == 1
+}
+
 test "one collection performs a whole chain of selections, however long" {
   var heap = LazyHeap<Int>.new(:manual), size = 100_000
   var chain = heap.item(7)
