@@ -26,6 +26,4 @@
 - The report's `live_cells` and `peak_live_cells` are measured by collections, and are 0 until the first.
 - A collection gives memory back once the heap has room for four times what it's likely to need,
   whether that room held live cells or only garbage.
-- Released handles cost a collection nothing. But a handle keeps its slot, and the table of handles
-  can't shrink below the highest slot that's in use. The report's `handle_slots` is its size.
 - A handle that's used with another heap isn't always noticed, and may read the wrong value.
