@@ -26,3 +26,59 @@ test "a handle that a computation left in an item is refused, even once its slot
 
   expect heard == refusal
 }
+
+// `escape` runs a computation that makes some handles, and leaves one of them in its item.
+type Step = hold | release(u8) | escape(u8) | collect
+
+fn leave_one(edit heap: LazyHeap<Entry>, take _argument: Lazy, choice: u8) -> Lazy {
+  var made = List.filled_by(1 + choice % 4, n => heap.item(:track(-1 - n)))
+  wrap_as_show(edit heap, made.remove(choice / 4 % made.size))
+}
+
+// Returns the handles that are still held, each with its track, and those that escaped.
+fn take_steps(
+  edit heap: LazyHeap<Entry>,
+  steps: [Step],
+) -> (List<(Lazy, Int)>, List<Frozen<Lazy>>) {
+  var held = List<(Lazy, Int)>(), escaped = List<Frozen<Lazy>>()
+  for number, step in steps {
+    match step {
+      :hold => held.push((heap.item(:track(number)), number))
+      :release(n) => if not held.is_empty() {
+        (handle, _) = held.remove(n % held.size)
+        heap.release(handle)
+      }
+      :escape(choice) => {
+        entry = heap.postpone(heap.empty(), leave_one(_, _, choice))
+        :show(handle) = heap.get(entry) else panic("the entry is a show")
+        escaped.push(handle)
+        heap.release(entry)
+      }
+      :collect => heap.collect()
+    }
+  }
+
+  (held, escaped)
+}
+
+test "a handle gives its own value or is refused, whatever came and went" (
+  before: List<Step>,
+  choice: u8,
+  after: List<Step>,
+  which: u8,
+) {
+  (pace, shares) = (each(paces), each(false, true))
+  heard = outcome_of(() => {
+    var heap = LazyHeap<Entry>.new(pace)
+    (held, escaped) = take_steps(edit heap, before + [Step.escape(choice)] + after)
+    for (handle, number) in held {
+      if heap.get(handle) is not :track(found) or found != number { return "a held track changed" }
+    }
+
+    stale = escaped[which % escaped.size]
+    if shares { _ = heap.share(stale.value) } else { _ = heap.get(stale.value) }
+    "accepted"
+  })
+
+  expect heard == refusal
+}
