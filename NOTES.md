@@ -26,4 +26,7 @@
 - The report's `live_cells` and `peak_live_cells` are measured by collections, and are 0 until the first.
 - A collection gives memory back once the heap has room for four times what it's likely to need,
   whether that room held live cells or only garbage.
-- A handle that's used with another heap isn't always noticed, and may read the wrong value.
+- A handle that a function given to `postpone` puts in an item, by way of a `Frozen`, is released with
+  its others. Using it afterward panics.
+- A handle that's used with another heap panics, unless that heap holds one with the same slot and
+  serial number, as two new heaps do for their first handles. Then it stands for that one.

@@ -134,14 +134,14 @@ inline fn LazyHeap.step(edit self) fails Problem {
   }
 }
 
-// The function may collect, so its placeholder is found again on the stack afterward. It can't keep
-// a handle anywhere but in its result, so it's safe to release all that it made.
+// The function may collect, so its placeholder is found again on the stack afterward. All the
+// handles that it made are released, so one that it has put in an item is refused from then on.
 fn LazyHeap.run_build(edit self, at: Address, function: Address, argument: Address) fails Problem {
   index = @index_of(function)
   :build(build) = replace(edit @functions[index], :taken) else panic("the function has been run")
   @cells[at] = :running(:building)
   older_handles = @roots.count()
-  input = Lazy { slot: @roots.add(argument) }
+  input = Lazy { root: @roots.add(argument) }
   output = build(edit self, input) catch problem {
     @roots.truncate(older_handles)
     @finish(@newest(), :failed(problem))

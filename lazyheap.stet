@@ -10,13 +10,13 @@ import ./core/collector { Collection }
 import ./core/meaning {
   Move, Snapshot, functions_are_distinct, has_no_ready_selection, has_parent, one_step, same_items,
 }
-import ./core/roots { Roots }
+import ./core/roots { RootId, Roots }
 
 pub type Problem = cells.Problem
 
 // A handle to a value that may not have been computed yet. It keeps that value alive until it's
 // given to a method that takes it, or released. Use it only with the heap that it came from.
-pub unique type Lazy { slot: u32 }
+pub unique type Lazy { root: RootId }
 
 // The right to say what a declared value is.
 pub unique type Definition { placeholder: Lazy } must finish
@@ -141,7 +141,8 @@ pub fn LazyHeap.halves(edit self, take pair: Lazy) -> (Lazy, Lazy) {
 
 // Postpones a computation of your own, which is a named function. It's called at most once, when
 // its value is needed, and if it fails then that's its value. It may use the heap freely, and any
-// handles that it leaves are released when it ends. To give it two values, pass a pair.
+// handles that it leaves are released when it ends, even one that it has put in an item. To give it
+// two values, pass a pair.
 pub fn LazyHeap.postpone(
   edit self,
   take argument: Lazy,
@@ -162,14 +163,14 @@ pub fn LazyHeap.define(edit self, take definition: Definition, take value: Lazy)
 }
 
 // Returns a second handle to the same value, which is still only computed once.
-pub fn LazyHeap.share(edit self, value: Lazy) -> Lazy { @hold(@roots.get(value.slot)) }
+pub fn LazyHeap.share(edit self, value: Lazy) -> Lazy { @hold(@roots.get(value.root)) }
 
 pub fn LazyHeap.release(edit self, take value: Lazy) { _ = @give_up(value) }
 
 // Computes a value that's an item, and returns it.
 pub fn LazyHeap.get(edit self, value: Lazy) -> Item fails Problem {
   loop {
-    at = @follow(@roots.get(value.slot))
+    at = @follow(@roots.get(value.root))
     if @cells[at] is :item(item) { return item }
     @compute(at, :not_an_item)
   }
@@ -182,7 +183,7 @@ pub fn LazyHeap.next(edit self, edit list: Lazy) -> Item? fails Problem {
     (head, tail) = try @open(list)
     at = @follow(head)
     if @cells[at] is :item(item) {
-      @roots.set(list.slot, tail)
+      @roots.set(list.root, tail)
       return item
     }
 
@@ -193,14 +194,14 @@ pub fn LazyHeap.next(edit self, edit list: Lazy) -> Item? fails Problem {
 // Does the same for a list of lists or pairs. What it returns may not be computed yet.
 pub fn LazyHeap.next_lazy(edit self, edit list: Lazy) -> Lazy? fails Problem {
   (head, tail) = try @open(list)
-  @roots.set(list.slot, tail)
+  @roots.set(list.root, tail)
   @hold(head)
 }
 
 // Computes a list's first cell, and returns its head and tail, or none if the list is empty.
 inline fn LazyHeap.open(edit self, list: Lazy) -> (Address, Address)? fails Problem {
   loop {
-    at = @follow(@roots.get(list.slot))
+    at = @follow(@roots.get(list.root))
     match @cells[at] {
       :empty => return none
       :cons(head, tail) => return (head, tail)
@@ -217,9 +218,9 @@ pub fn LazyHeap.collect(edit self) {
   claim any move: Move<Item> { @is_copy_of(old self, move) }
 
   // No playlist loses, gains or reorders an item that's ready to be played.
-  claim every slot: u32 {
+  claim every id: RootId {
     every count: Size {
-      identical(@ready_items(slot, count), (old self).ready_items(slot, count))
+      identical(@ready_items(id, count), (old self).ready_items(id, count))
     }
   }
 
@@ -255,12 +256,12 @@ pub fn LazyHeap.collect(edit self) {
   if @high_water > 4 * @room_needed() { @give_back_memory() }
   @roots.give_back_memory()
   prove @is_copy_of(old self, witness)
-  prove every slot: u32 {
+  prove every id: RootId {
     every count: Size {
-      identical(@ready_items(slot, count), (old self).ready_items(slot, count))
+      identical(@ready_items(id, count), (old self).ready_items(id, count))
     }
   } by {
-    if @roots.held(slot) is some(new) and (old self).roots.held(slot) is some(earlier) {
+    if @roots.held(id) is some(new) and (old self).roots.held(id) is some(earlier) {
       same_items(witness, @snapshot(), new, earlier, count)
     }
   }
@@ -270,8 +271,8 @@ spec fn LazyHeap.snapshot(self) -> Snapshot<Item> {
   Snapshot { cells: @cells, performs_selections: @performs_selections }
 }
 
-spec fn LazyHeap.ready_items(self, slot: u32, count: Int) -> [Item] {
-  list = @roots.held(slot) else return []
+spec fn LazyHeap.ready_items(self, id: RootId, count: Int) -> [Item] {
+  list = @roots.held(id) else return []
   @snapshot().ready_items(list, count)
 }
 
@@ -281,10 +282,10 @@ spec fn LazyHeap.is_copy_of(self, before: LazyHeap<Item>, move: Move<Item>) -> B
   identical(move.before, before.snapshot())
     and move.gives(@cells)
     and move.gives_roots(@stack, before.stack)
-    and every slot: u32 {
-      match before.roots.held(slot) {
-        some(earlier) => @roots.held(slot) is some(new) and move.stands_for(new, earlier)
-        none => @roots.held(slot) is none
+    and every id: RootId {
+      match before.roots.held(id) {
+        some(earlier) => @roots.held(id) is some(new) and move.stands_for(new, earlier)
+        none => @roots.held(id) is none
       }
     }
     and every new, earlier in move.functions {
@@ -362,9 +363,9 @@ fn next_limit(pace: Pace, live_cells: Size, root_count: Size) -> Int {
 
 // This may collect, so any address that the caller has is stale afterward.
 fn LazyHeap.hold(edit self, address: Address) -> Lazy {
-  slot = @roots.add(address)
+  root = @roots.add(address)
   if @cells.size >= @limit { @collect() }
-  Lazy { slot }
+  Lazy { root }
 }
 
 inline fn LazyHeap.hold_new(edit self, take cell: Cell<Item>) -> Lazy {
@@ -374,4 +375,4 @@ inline fn LazyHeap.hold_new(edit self, take cell: Cell<Item>) -> Lazy {
 }
 
 // The address is only good until the next collection.
-fn LazyHeap.give_up(edit self, take value: Lazy) -> Address { @roots.remove(value.slot) }
+fn LazyHeap.give_up(edit self, take value: Lazy) -> Address { @roots.remove(value.root) }

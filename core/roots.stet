@@ -3,9 +3,15 @@
 
 import ./cells { Address }
 
+// Names one root. A slot is used again, but a serial number never is.
+pub data RootId { slot: u32, serial: Int }
+
 // The held addresses are packed together, so a collection never visits a vacant slot.
 pub type Roots {
   pub readonly addresses: List<Address>,
+  // The serial numbers of those addresses' roots, and the one that the next root will get.
+  serials: List<Int>,
+  next_serial: Int,
   // The slots of those addresses, and after them the vacant ones.
   slots: List<u32>,
   // Where each slot is in those lists.
@@ -17,20 +23,33 @@ pub type Roots {
   claim @addresses.size <= @slots.size and @slots.size == @positions.size
   claim every position, slot in @slots { slot < @positions.size and @positions[slot] == position }
   claim every slot, position in @positions { position < @slots.size and @slots[position] == slot }
+  claim @serials.size == @addresses.size and every serial in @serials { serial < @next_serial }
+  // A root that has been removed never comes back, so its handle can't read some other value.
+  claim every pub method {
+    every id: RootId {
+      if (old self).is_gone(id) { @is_gone(id) }
+    }
+  }
 
-// The address that a slot holds, or none if it's vacant.
-pub spec fn Roots.held(self, slot: u32) -> Address? { @addresses.get(try @positions.get(slot)) }
+// The address that a root holds, or none if there's no such root.
+pub spec fn Roots.held(self, id: RootId) -> Address? {
+  position = try @positions.get(id.slot)
+  if @serials.get(position) == id.serial { @addresses.get(position) } else { none }
+}
 
-// No other slot has changed.
-pub spec fn Roots.differs_only_at(self, before: Roots, slot: u32) -> Bool {
-  every other: u32 { other == slot or @held(other) == before.held(other) }
+// There's no such root, and it isn't one that's still to be added.
+spec fn Roots.is_gone(self, id: RootId) -> Bool { @held(id) is none and id.serial < @next_serial }
+
+// No other root has changed.
+pub spec fn Roots.differs_only_at(self, before: Roots, id: RootId) -> Bool {
+  every other: RootId { other == id or @held(other) == before.held(other) }
 }
 
 // The table isn't shrunk below this size, so handles that come and go don't keep resizing it.
 const min_slots = 16
 
 pub fn Roots.new() -> Roots {
-  Roots { addresses: [], slots: [], positions: [], high_water: 0 }
+  Roots { addresses: [], serials: [], next_serial: 0, slots: [], positions: [], high_water: 0 }
 }
 
 pub fn Roots.count(self) -> Size { @addresses.size }
@@ -38,8 +57,7 @@ pub fn Roots.count(self) -> Size { @addresses.size }
 // How many slots there are, vacant ones included.
 pub fn Roots.slot_count(self) -> Size { @slots.size }
 
-// Returns the slot that now holds the address.
-pub inline fn Roots.add(edit self, address: Address) -> u32 {
+pub inline fn Roots.add(edit self, address: Address) -> RootId {
   claim (old self).held(result) is none and @held(result) == address
   claim @differs_only_at(old self, result) and @count() == (old self).count() + 1
 
@@ -54,28 +72,31 @@ pub inline fn Roots.add(edit self, address: Address) -> u32 {
   }
 
   @addresses.push(address)
-  @slots[position]
+  @serials.push(@next_serial)
+  @next_serial += 1
+  RootId { slot: @slots[position], serial: @serials[position] }
 }
 
-pub inline fn Roots.get(self, slot: u32) -> Address {
-  claim @held(slot) == result
+pub inline fn Roots.get(self, id: RootId) -> Address {
+  claim @held(id) == result
 
-  @addresses[@position_of(slot)]
+  @addresses[@position_of(id)]
 }
 
-pub inline fn Roots.set(edit self, slot: u32, address: Address) {
-  claim @held(slot) == address and @differs_only_at(old self, slot)
+pub inline fn Roots.set(edit self, id: RootId, address: Address) {
+  claim @held(id) == address and @differs_only_at(old self, id)
 
-  @addresses[@position_of(slot)] = address
+  @addresses[@position_of(id)] = address
 }
 
-pub inline fn Roots.remove(edit self, slot: u32) -> Address {
-  claim (old self).held(slot) == result and @held(slot) is none
-  claim @differs_only_at(old self, slot) and @count() == (old self).count() - 1
+pub inline fn Roots.remove(edit self, id: RootId) -> Address {
+  claim (old self).held(id) == result and @is_gone(id)
+  claim @differs_only_at(old self, id) and @count() == (old self).count() - 1
 
-  position = @position_of(slot)
+  position = @position_of(id)
   if position < @addresses.size - 1 { @swap_slots(position, @addresses.size - 1) }
   address = @addresses.swap_remove(position)
+  _ = @serials.swap_remove(position)
   @drop_vacant_end()
   address
 }
@@ -84,9 +105,10 @@ pub inline fn Roots.remove(edit self, slot: u32) -> Address {
 // stayed in the meantime.
 pub fn Roots.truncate(edit self, count: Size) {
   claim @count() == min(count, (old self).count())
-  claim every slot: u32 { @held(slot) is none or @held(slot) == (old self).held(slot) }
+  claim every id: RootId { @held(id) is none or @held(id) == (old self).held(id) }
 
   @addresses.truncate(count)
+  @serials.truncate(count)
   @drop_vacant_end()
 }
 
@@ -95,18 +117,22 @@ pub fn Roots.relocate(edit self, update: fn(edit [Address])) { update(edit @addr
 
 // Frees the table's spare room, if that's most of it.
 pub fn Roots.give_back_memory(edit self) {
-  claim @addresses == old @addresses and @positions == old @positions
+  claim @addresses == old @addresses and @serials == old @serials and @positions == old @positions
 
   if @high_water <= 4 * max(@slots.size, min_slots) { return }
   @high_water = @slots.size
   @addresses.shrink_to_fit()
+  @serials.shrink_to_fit()
   @slots.shrink_to_fit()
   @positions.shrink_to_fit()
 }
 
-inline fn Roots.position_of(self, slot: u32) -> u32 {
-  if @positions.get(slot) is some(position) and position < @addresses.size { return position }
-  panic("the handle belongs to another heap")
+inline fn Roots.position_of(self, id: RootId) -> u32 {
+  if @positions.get(id.slot) is some(position) and @serials.get(position) == id.serial {
+    return position
+  }
+
+  panic("the handle has been released, or belongs to another heap")
 }
 
 inline fn Roots.swap_slots(edit self, one: Size, other: Size) {
@@ -117,7 +143,7 @@ inline fn Roots.swap_slots(edit self, one: Size, other: Size) {
 // A handle can't be given another slot, so only the vacant ones after the last held one can go.
 inline fn Roots.drop_vacant_end(edit self) {
   claim @addresses == old @addresses
-  claim every slot: u32 { @held(slot) == (old self).held(slot) }
+  claim every id: RootId { @held(id) == (old self).held(id) }
 
   while @slots.size > min_slots {
     last = @slots.size - 1

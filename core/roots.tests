@@ -4,8 +4,8 @@ import ../tests/memory { has_room }
 // truncates.
 type Step = add(Address) | remove(u8) | set(u8, Address) | scope(u8) | relocate
 
-test "the roots agree with a Map from slots to addresses" (steps: List<Step>) {
-  var roots = Roots.new(), plain = Map<u32, Address>()
+test "the roots agree with a Map from ids to addresses" (steps: List<Step>) {
+  var roots = Roots.new(), plain = Map<RootId, Address>()
 
   // The table starts with as many slots as it always keeps.
   for n in 0..min_slots { plain[roots.add(u32(n))] = u32(n) }
@@ -13,13 +13,13 @@ test "the roots agree with a Map from slots to addresses" (steps: List<Step>) {
     held = plain.keys()
     match step {
       :add(address) => {
-        slot = roots.add(address)
-        expect not plain.has(slot)
-        plain[slot] = address
+        id = roots.add(address)
+        expect not plain.has(id)
+        plain[id] = address
       }
       :remove(n) => if not held.is_empty() {
-        slot = held[n % held.size]
-        expect roots.remove(slot) == plain.swap_remove(slot)
+        id = held[n % held.size]
+        expect roots.remove(id) == plain.swap_remove(id)
       }
       :set(n, address) => if not held.is_empty() {
         roots.set(held[n % held.size], address)
@@ -32,12 +32,12 @@ test "the roots agree with a Map from slots to addresses" (steps: List<Step>) {
       }
       :relocate => {
         roots.relocate(addresses => for edit address in addresses { address +%= 1 })
-        for slot in held { plain[slot] +%= 1 }
+        for id in held { plain[id] +%= 1 }
       }
     }
 
-    expect roots.count() == plain.size and plain.all((slot, address) => roots.get(slot) == address)
-    expect roots.slot_count() == max(min_slots, Int(plain.keys().max() else 0) + 1)
+    expect roots.count() == plain.size and plain.all((id, address) => roots.get(id) == address)
+    expect roots.slot_count() == max(min_slots, Int(plain.map((id, _) => id.slot).max() else 0) + 1)
   }
 }
 
@@ -51,6 +51,7 @@ test "a table's memory is given back once most of its slots have gone" {
   roots.truncate(1)
   roots.give_back_memory()
   expect not has_room(edit roots.addresses, 100)
+  expect not has_room(edit roots.serials, 100)
   expect not has_room(edit roots.slots, 100)
   expect not has_room(edit roots.positions, 100)
 

@@ -1,7 +1,7 @@
 // A handle that's no longer good is refused, and never reads some other value.
 
 import lazyheap { Lazy, LazyHeap }
-import ./helpers { paces }
+import ./helpers { paces, plus }
 import ./panics { outcome_of }
 
 const refusal = "the handle has been released, or belongs to another heap"
@@ -78,6 +78,17 @@ test "a handle gives its own value or is refused, whatever came and went" (
     stale = escaped[which % escaped.size]
     if shares { _ = heap.share(stale.value) } else { _ = heap.get(stale.value) }
     "accepted"
+  })
+
+  expect heard == refusal
+}
+
+test "another heap's handle is refused, though this one has a handle in the same slot" {
+  heard = outcome_of(() => {
+    var heap = LazyHeap<Int>.new(), other = LazyHeap<Int>.new()
+    _ = heap.map(heap.list([1]), plus(_, 1))
+    var foreign = other.list([2])
+    "{heap.next(edit foreign) else 0}"
   })
 
   expect heard == refusal
