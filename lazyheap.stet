@@ -9,6 +9,7 @@ import ./core/cells { Address, Cell, Side, Work, allocate, is_direct, is_mark }
 import ./core/collector { Collection }
 import ./core/meaning {
   Move, Snapshot, functions_are_distinct, has_no_ready_selection, has_parent, one_step, same_items,
+  uses_all_functions,
 }
 import ./core/roots { RootId, Roots }
 
@@ -85,6 +86,8 @@ pub unique type LazyHeap<Item: Owned + Copy> {
 
 // Turn performs_selections off only to measure what it saves.
 pub fn LazyHeap.new(pace: Pace = :automatic, performs_selections: Bool = true) -> LazyHeap<Item> {
+  claim result.pace == pace and result.performs_selections == performs_selections
+
   limit = next_limit(pace, live_cells: 0, root_count: 0)
   LazyHeap {
     cells: [],
@@ -215,6 +218,7 @@ pub fn LazyHeap.collect(edit self) {
   claim terminates
   claim LazyHeap.step never called
   claim @totals.computations == old @totals.computations
+  claim @pace == old @pace and @performs_selections == old @performs_selections
   claim any move: Move<Item> { @is_copy_of(old self, move) }
 
   // No playlist loses, gains or reorders an item that's ready to be played.
@@ -227,11 +231,12 @@ pub fn LazyHeap.collect(edit self) {
   claim every cell in @cells { cell is not :finished(_) }
   claim if @performs_selections { has_no_ready_selection(@cells) }
 
-  // Every cell that's kept can be reached, and the report counts just those.
+  // Every cell and function that's kept can be reached, and the report counts just those cells.
   claim every at in 0..@cells.size {
     has_parent(@cells, at) or any root in @roots.addresses + @stack { root == at }
   }
 
+  claim uses_all_functions(@cells, @functions.size)
   claim @totals.live_cells == @cells.size
   claim @totals.peak_live_cells == max(old @totals.peak_live_cells, @cells.size)
   claim @totals.collections == old @totals.collections + 1

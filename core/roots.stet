@@ -40,6 +40,10 @@ pub spec fn Roots.held(self, id: RootId) -> Address? {
 // There's no such root, and it isn't one that's still to be added.
 spec fn Roots.is_gone(self, id: RootId) -> Bool { @held(id) is none and id.serial < @next_serial }
 
+spec fn Roots.is_among_first(self, id: RootId, count: Size) -> Bool {
+  @positions.get(id.slot) is some(position) and position < count
+}
+
 // No other root has changed.
 pub spec fn Roots.differs_only_at(self, before: Roots, id: RootId) -> Bool {
   every other: RootId { other == id or @held(other) == before.held(other) }
@@ -105,7 +109,9 @@ pub inline fn Roots.remove(edit self, id: RootId) -> Address {
 // stayed in the meantime.
 pub fn Roots.truncate(edit self, count: Size) {
   claim @count() == min(count, (old self).count())
-  claim every id: RootId { @held(id) is none or @held(id) == (old self).held(id) }
+  claim every id: RootId {
+    @held(id) == if (old self).is_among_first(id, count) { (old self).held(id) } else { none }
+  }
 
   @addresses.truncate(count)
   @serials.truncate(count)
