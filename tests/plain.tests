@@ -26,6 +26,7 @@ pub type Node =
   | postponed_split(Int)
   | postponed_swap(Int)
   | postponed_rescue(Int)
+  | postponed_cycle(Int)
 
 // The name of the package's Problem, or "too_long" for a search that may never end.
 pub data Stuck { reason: Text }
@@ -42,13 +43,15 @@ pub fn Plain.add(edit self, take node: Node) -> Int {
   @nodes.size - 1
 }
 
+pub fn Plain.add_cycle(edit self, list: Int) -> Int { @add(:append(list, @nodes.size)) }
+
 // A list's first item and the rest of it.
 pub fn Plain.next(edit self, list: Int) -> (Int, Int)? {
   (head, tail) = try @open(list)
   (@number(head), tail)
 }
 
-fn Plain.open(edit self, list: Int) -> (Int, Int)? {
+pub fn Plain.open(edit self, list: Int) -> (Int, Int)? {
   match @value(list) {
     :empty => none
     :cons(head, tail) => (head, tail)
@@ -56,7 +59,7 @@ fn Plain.open(edit self, list: Int) -> (Int, Int)? {
   }
 }
 
-fn Plain.number(edit self, item: Int) -> Int {
+pub fn Plain.number(edit self, item: Int) -> Int {
   :item(n) = @value(item) else fail Stuck { reason: "not_an_item" }
   n
 }
@@ -157,6 +160,7 @@ fn Plain.build(edit self, node: Node) -> Node {
       (n, tail) = next else return :empty
       :cons(@add(:item(n)), @add(:postponed_rescue(tail)))
     }
+    :postponed_cycle(list) => :same_as(@add_cycle(list))
     else => panic("the node isn't a program's own computation")
   }
 }

@@ -47,25 +47,29 @@ type Make =
   | split_at(Int, Size)
   | span(Int)
   | partition(Int)
+  | cycle(Int)
+  | late_cycle(Int)
+  | cons(Int, Int)
 
 // `define` defines the newest value that's still undefined, and `forget` puts an empty list in a
-// value's place.
-type Step = make(Make) | define(Int) | play(Int) | forget(Int) | collect
+// value's place. `skip` passes a list's first item without computing it, and `peek` then gets it.
+type Step = make(Make) | define(Int) | play(Int) | skip(Int) | peek(Int) | forget(Int) | collect
 
 fn random_program(seed: Int) -> List<Step> {
   var rng = random.new(seed), steps: List<Step> = [:make(:naturals), :make(:split_at(0, 3))]
   var lists: List<Int> = [0], pairs: List<Int> = [1]
-  for _ in 0..60 {
+  for _ in 0..70 {
     count = lists.size + pairs.size
     (a, b) = (pick(edit rng, lists, count), pick(edit rng, lists, count))
     (pair, n) = (pick(edit rng, pairs, count), rng.below(6))
     of_lists: List<Make> = [:finite(n), :declared, :map(a), :filter(a)]
     of_own: List<Make> = [:tail(a), :rescue(a), :rescue(a), :head_onto(a, b)]
+    of_rare: List<Make> = [:cycle(a), :late_cycle(a), :cons(a, b)]
     of_both: List<Make> = [:append(a, b), :interleave(a, b), :first(pair), :second(pair)]
     of_pairs: List<Make> = [:pair(a, b), :split_at(a, n), :span(a), :partition(a), :split_head(a)]
     of_nested: List<Make> = [:declared, :pair(pair, pair), :second(pair), :swap(pair)]
     others: List<Step> = [:define(a), :define(a), :define(pair), :forget(b), :collect, :collect]
-    match rng.below(12) {
+    match rng.below(14) {
       0..=3 => {
         lists.push(count)
         steps.push(:make((of_lists + of_own + of_both + of_both)[rng.below(16)]))
@@ -75,6 +79,11 @@ fn random_program(seed: Int) -> List<Step> {
         steps.push(:make((of_pairs + of_nested)[rng.below(9)]))
       }
       6..=8 => steps.push(others[rng.below(others.size)])
+      9 => {
+        lists.push(count)
+        steps.push(:make(of_rare[rng.below(of_rare.size)]))
+      }
+      10 => steps.extend(List.filled(1 + n, if n % 2 == 0 { Step.skip(a) } else { :peek(a) }))
       else => steps.extend(List.filled(1 + n, Step.play(a)))
     }
   }
@@ -88,7 +97,7 @@ fn pick(edit rng: random.Rng, suitable: [Int], count: Int) -> Int {
   suitable[suitable.size - 1 - rng.below(min(suitable.size, 5))]
 }
 
-// Returns what each `play` gave, and how many steps came before one that might never end.
+// Returns what each read gave, and how many steps came before one that might never end.
 fn run_plain(steps: [Step]) -> (List<Text>, Int) {
   var plain = Plain.new(), values = List<Int>(), undefined = List<Int>(), heard = List<Text>()
   for done, step in steps {
@@ -101,20 +110,27 @@ fn run_plain(steps: [Step]) -> (List<Text>, Int) {
       :define(a) => if undefined.pop() is some(at) { plain.nodes[at] = :same_as(values[a]) }
       :forget(a) => values[a] = plain.add(:empty)
       :collect => {}
-      :play(a) => {
-        next = plain.next(values[a]) catch stuck {
-          if stuck.reason == "too_long" { return (heard, done) }
-          heard.push(stuck.reason)
-          continue
-        }
-
-        if next is some((_, rest)) { values[a] = rest }
-        heard.push(if next is some((item, _)) { "{item}" } else { "end" })
+      :play(a) | :skip(a) | :peek(a) => {
+        outcome = read_plain(edit plain, edit values[a], step) catch stuck { stuck.reason }
+        if outcome == "too_long" { return (heard, done) }
+        heard.push(outcome)
       }
     }
   }
 
   (heard, steps.size)
+}
+
+fn read_plain(edit plain: Plain, edit list: Int, step: Step) -> Text {
+  if step is :play(_) {
+    (item, rest) = plain.next(list) else return "end"
+    list = rest
+    return "{item}"
+  }
+
+  (head, rest) = plain.open(list) else return "end"
+  list = rest
+  if step is :peek(_) { "{plain.number(head)}" } else { "skipped" }
 }
 
 fn plain_node(edit plain: Plain, values: [Int], make: Make) -> Node {
@@ -141,13 +157,20 @@ fn plain_node(edit plain: Plain, values: [Int], make: Make) -> Node {
     :split_at(a, count) => :split_at(values[a], count)
     :span(a) => :span_below_five(values[a])
     :partition(a) => :partition_even(values[a])
+    :cycle(a) => :same_as(plain.add_cycle(values[a]))
+    :late_cycle(a) => :postponed_cycle(values[a])
+    :cons(a, b) => :cons(values[a], values[b])
   }
 }
 
-// Returns what each `play` gave, and how many computations that took.
-fn run<Item: Owned + Copy + Numbered>(steps: [Step], pace: Pace) -> (List<Text>, Int) {
-  var heap = LazyHeap<Item>.new(pace), values = List<Lazy>(), heard = List<Text>()
-  var undefined = List<Definition>()
+// Returns what each read gave, and how many computations that took.
+fn run<Item: Owned + Copy + Numbered>(
+  steps: [Step],
+  pace: Pace,
+  performs_selections: Bool = true,
+) -> (List<Text>, Int) {
+  var heap = LazyHeap<Item>.new(pace, performs_selections)
+  var values = List<Lazy>(), heard = List<Text>(), undefined = List<Definition>()
   for step in steps {
     match step {
       :make(make) => {
@@ -163,13 +186,8 @@ fn run<Item: Owned + Copy + Numbered>(steps: [Step], pace: Pace) -> (List<Text>,
         heap.collect()
         expect heap.report().computations == before
       }
-      :play(a) => {
-        next = heap.next(edit values[a]) catch problem {
-          heard.push(problem.name)
-          continue
-        }
-
-        heard.push(if next is some(item) { "{item.number()}" } else { "end" })
+      :play(a) | :skip(a) | :peek(a) => {
+        heard.push(read_value(edit heap, edit values[a], step) catch problem { Text(problem.name) })
       }
     }
   }
@@ -179,6 +197,27 @@ fn run<Item: Owned + Copy + Numbered>(steps: [Step], pace: Pace) -> (List<Text>,
   heap.collect()
   expect heap.report().live_cells == 0 and heap.report().handles == 0
   (heard, heap.report().computations)
+}
+
+fn read_value<Item: Owned + Copy + Numbered>(
+  edit heap: LazyHeap<Item>,
+  edit list: Lazy,
+  step: Step,
+) -> Text {
+  if step is :play(_) {
+    item = heap.next(edit list) else return "end"
+    return "{item.number()}"
+  }
+
+  head = heap.next_lazy(edit list) else return "end"
+  outcome: Text = if step is :peek(_) {
+    "{heap.get(head).number()}" catch problem { Text(problem.name) }
+  } else {
+    "skipped"
+  }
+
+  heap.release(head)
+  outcome
 }
 
 fn make_value<Item: Owned + Copy + Numbered>(
@@ -211,6 +250,9 @@ fn make_value<Item: Owned + Copy + Numbered>(
     :split_at(a, count) => heap.split_at(heap.share(values[a]), count)
     :span(a) => heap.span(heap.share(values[a]), is_below_five<Item>)
     :partition(a) => heap.partition(heap.share(values[a]), is_even<Item>)
+    :cycle(a) => heap.cycle(heap.share(values[a]))
+    :late_cycle(a) => heap.postpone(heap.share(values[a]), cycle_and_collect<Item>)
+    :cons(a, b) => heap.cons(heap.share(values[a]), heap.share(values[b]))
   }
 }
 
@@ -241,6 +283,15 @@ fn swap_halves<Item: Owned + Copy>(edit heap: LazyHeap<Item>, take pair: Lazy) -
   heap.pair(second, first)
 }
 
+// This declares and defines a value, and collects, while work is running.
+fn cycle_and_collect<Item: Owned + Copy>(edit heap: LazyHeap<Item>, take list: Lazy) -> Lazy {
+  whole = heap.cycle(list)
+
+  // The run that the others are compared with never collects.
+  if heap.report().collections > 0 { heap.collect() }
+  whole
+}
+
 // Copies a list. Where that fails, it puts in the failure's code, and goes on with what failed.
 fn rescue<Item: Owned + Copy + Numbered>(edit heap: LazyHeap<Item>, take list: Lazy) -> Lazy {
   var rest = list
@@ -261,13 +312,16 @@ test "a program gives the same items, for the same work, whenever collections ha
   for pace in paces {
     expect run<Int>(steps, pace) == (expected, computations)
     expect run<Title>(steps, pace) == (expected, computations)
+    expect run<Int>(steps, pace, performs_selections: false) == (expected, computations)
   }
 }
 
 test "the random programs give many items, and meet every kind of failure" {
   heard = List.filled_by(100, seed => run_plain(random_program(seed)).0).flat_map(each => each)
   expect heard.count(text => text.to_int() is not none) > heard.size / 4
-  expect heard.has("end") and Problem.all.all(problem => heard.has(problem.name))
+  expect heard.has("end")
+    and heard.has("skipped")
+    and Problem.all.all(problem => heard.has(problem.name))
 
   // These are failures that a program's function caught.
   for problem in [Problem.depends_on_itself, :not_defined, :not_a_list] {
