@@ -1,7 +1,7 @@
 // Played tracks don't stay alive.
 
 import lazyheap { Lazy, LazyHeap }
-import ./helpers { is_below, is_multiple, live_cells, naturals, play }
+import ./helpers { is_below, is_multiple, live_cells, naturals, play, plus }
 
 type Split = split_at | span | partition
 
@@ -74,4 +74,53 @@ test "a station's hundredth show needs no more room than its second" {
   _ = play(edit heap, edit schedule, 98 * 501)
   expect heap.next(edit schedule) == 50_000
   expect heap.report().peak_live_cells == early_peak and heap.report().handles == 1
+}
+
+// Each of these turns the naturals into the naturals, by a different route.
+type Stage =
+  | map
+  | filter
+  | split_at(u8)
+  | span(u8)
+  | partition
+  | through_pair
+  | add_and_drop_jingles
+  | station
+
+type Stages = List<Stage> where it.size <= 6
+
+fn is_track(n: Int) -> Bool { n >= 0 }
+
+fn add_stage(edit heap: LazyHeap<Int>, take list: Lazy, stage: Stage) -> Lazy {
+  match stage {
+    :map => heap.map(list, plus(_, 0))
+    :filter => heap.filter(list, is_track)
+    :split_at(tens) => {
+      (show, rest) = heap.halves(heap.split_at(list, 10 * Int(tens)))
+      heap.append(show, rest)
+    }
+    :span(tens) => {
+      (show, rest) = heap.halves(heap.span(list, is_below(_, 10 * Int(tens))))
+      heap.append(show, rest)
+    }
+    :partition => {
+      (even, odd) = heap.halves(heap.partition(list, is_multiple(_, 2)))
+      heap.interleave(even, odd)
+    }
+    :through_pair => heap.second(heap.pair(heap.share(list), list))
+    :add_and_drop_jingles =>
+      heap.filter(heap.interleave(list, heap.cycle(heap.list([-1]))), is_track)
+    :station => heap.filter(heap.postpone(list, station), is_track)
+  }
+}
+
+test "no combination of operations keeps played tracks alive" (stages: Stages) {
+  var heap = LazyHeap<Int>.new(:every(101))
+  var list = naturals(edit heap)
+  for stage in stages { list = add_stage(edit heap, list, stage) }
+  expect play(edit heap, edit list, 1200) == List.filled_by(1200, n => n)
+
+  // Keeping the played tracks would take at least 2,400 cells.
+  expect heap.report().collections > 0
+  expect heap.report().peak_live_cells <= 5 + 20 * stages.size
 }
