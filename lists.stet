@@ -1,11 +1,13 @@
-// The list operations. Each returns at once, and computes an item only when it's needed.
+// The list operations. Each returns at once, and computes no more of a list than is needed.
 //
 // They keep the function that they're given, so it has to be a named one, such as `is_short` or
 // `plus(_, 2)`, and not a closure.
 
 part of lazyheap
 
-// The endless list start, next(start), next(next(start)), and so on.
+// The endless list start, next(start), next(next(start)), and so on. An item is computed as soon as
+// the list is read that far, even if it's skipped, since a postponed one would keep all that came
+// before it alive.
 pub fn LazyHeap.iterate(edit self, take start: Item, take next: fn(Item) -> Item) -> Lazy {
   head = allocate(edit @cells, :item(start))
   tail = allocate(edit @cells, :postponed(:iterate(@store(:change(next)), head)))
@@ -13,7 +15,8 @@ pub fn LazyHeap.iterate(edit self, take start: Item, take next: fn(Item) -> Item
 }
 
 // Repeats a list forever. An empty one has nothing to repeat, and fails with `:depends_on_itself`
-// when it's read.
+// when it's read. Every item is kept for the next time around, so an endless list never stops
+// growing.
 pub fn LazyHeap.cycle(edit self, take list: Lazy) -> Lazy {
   (whole, definition) = @declare()
   @define(definition, @append(list, @share(whole)))
@@ -43,7 +46,8 @@ pub fn LazyHeap.split_at(edit self, take list: Lazy, count: Size) -> Lazy {
   @hold_new(:postponed(:split_at(allocate(edit @cells, :count(count)), @give_up(list))))
 }
 
-// The pair of the items before the first one that doesn't pass, and the rest.
+// The pair of the items before the first one that doesn't pass, and the rest. If the list is
+// endless and all of it passes, reading the rest never ends.
 pub fn LazyHeap.span(edit self, take list: Lazy, take passes: fn(Item) -> Bool) -> Lazy {
   @hold_new(:postponed(:span(@store(:check(passes)), @give_up(list))))
 }

@@ -90,6 +90,19 @@ test "nothing is computed before it's needed, even by a collection" {
   expect heap.report().computations == 2
 }
 
+test "skipping computes the items of iterate, but not those of map" {
+  var heap = LazyHeap<Int>.new(each(paces))
+  var list = heap.map(naturals(edit heap), explode)
+  for _ in 0..3 { expect heap.next_lazy(edit list) is not none }
+  expect heap.report().computations == 5  // Two of iterate and three of map.
+
+  var numbers = naturals(edit heap)
+  _ = heap.next_lazy(edit numbers)
+  second = heap.next_lazy(edit numbers) else panic("the list is endless")
+  expect heap.report().computations == 6
+  expect heap.get(second) == 1 and heap.report().computations == 6
+}
+
 fn explode_check(_n: Int) -> Bool { panic("this was never needed") }
 
 fn explode_build(edit _heap: LazyHeap<Int>, take _list: Lazy) -> Lazy {
