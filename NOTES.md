@@ -1,25 +1,7 @@
 # Notes
 
 ## Open questions
-- SPEC.md doesn't say what a loop of selections is worth. Here, whoever asks for it gets the failure
-  `:depends_on_itself`, whether or not a collection came first, and the rest of the heap still works.
-- SPEC.md doesn't say which list operations it wants. The package has enough to build, change, join
-  and split an endless list, and a program can postpone a computation of its own.
-- Should a skipped item of `iterate` be computed? SPEC.md wants items computed only when they're needed,
-  and also no past kept alive. Here it's computed. Postponing it would keep every skipped track alive
-  until a later one is played.
-- Should the automatic pace weigh items? It only counts cells, so about 4,000 played tracks can wait for
-  a collection, which is 800 MB if each owns 200 KB. Here the program chooses `:every(n)`. The
-  alternative is for it to supply a function that gives an item's size.
-- Should another heap's handle always be refused? It's accepted if this heap holds one with the same
-  slot and serial number, as two new heaps do for their first handles. It then reads or releases that
-  one. Telling heaps apart would take a name from the program, or the port `Random`.
-- Should dropping a handle be a compile error? Here it silently keeps its value alive, and only the
-  report's `handles` shows it. With `must finish`, a program would have to release its handles on every
-  path, even where a read fails.
-- Should a function given to `postpone` be tried again after `:not_defined`? Here it isn't, so one read
-  that comes too early spoils the value for good. Trying again would repeat work, and keep its argument
-  alive while it runs.
+None.
 
 ## Rules that must always hold
 1. My playlist gives exactly the same items, whenever collections happen.
@@ -31,10 +13,20 @@
 5. Nothing is computed before I need it, apart from the items of `iterate` that I skip, and nothing is
    computed twice.
 6. The report tells me the truth about how small the live heap is.
+7. The account is true. What the lines keep alone and the shared cells add up to the live cells, and
+   releasing all of one line's handles frees exactly the cells that it kept alone.
+8. Naming handles and asking for an account run none of my postponed work, and change nothing that a
+   playlist gives.
 
 ## Other rules
+- Whoever asks for a loop of selections gets the failure `:depends_on_itself`, whether or not a
+  collection came first, and the rest of the heap still works.
+- The list operations are those that build, change, join and split an endless list. For any other, a
+  program postpones a computation of its own.
+- A skipped item of `iterate` is computed, since postponing it would keep every skipped track alive.
 - A failure isn't remembered, so a value that failed with `:not_defined` works once it's defined. The
-  exception is a function given to `postpone`, which is never run twice, and keeps its failure.
+  exception is a function given to `postpone`, which is never run twice, and keeps its failure. So one
+  read that comes too early spoils its value for good.
 - A value's kind is only checked when it's needed, so `cons` accepts a tail that isn't a list.
 - `split_at`, `span` and `partition` compute no more of the list than the half that's read needs.
 - The package's own operations can wait on each other to any depth. Functions given to `postpone` that
@@ -44,4 +36,41 @@
   whether that room held live cells or only garbage.
 - A handle that a function given to `postpone` puts in an item, by way of a `Frozen`, is released with
   its others. Using it afterward panics.
-- A handle that's used with another heap panics, except as the open question says.
+
+Limits:
+- The automatic pace counts cells, and doesn't weigh items, so about 4,000 played tracks can wait for a
+  collection. A program with large items chooses `:every(n)`.
+- A handle that's used with another heap panics, unless that heap holds one with the same slot and
+  serial number, as two new heaps do for their first handles. It then stands for that one.
+- Dropping a handle isn't a compile error. It keeps its value alive, and shows in the report's `handles`
+  and in the account.
+
+Names:
+- A handle's name is any text, and can be changed. Empty text means no name. Several handles may have
+  the same name, and renaming one leaves the others alone.
+- The name stays with the handle as it's played, and if it's dropped.
+- A handle that a call makes from others takes the name of the first of them that has one. That
+  includes a shared handle, both halves of a pair, and an entry read from a list of lists. A postponed
+  function's argument arrives with no name, and `define` makes no handle, so it passes no name on.
+- Names take no cells, and one that no handle has any more gives its memory back.
+- A program that names nothing and asks for no account isn't slowed by either.
+
+The account:
+- Asking for it makes one collection, which the report counts, and it describes the heap as that left
+  it. It works at every pace, with selections turned off, and inside a postponed function, where the
+  running work is kept by the handles that are being read.
+- It has a line for each name in use, and one for all the unnamed handles if there are any. A
+  `Definition` that hasn't been used counts as an unnamed handle, as it counts in the report.
+- A line gives its handles, the cells that no other line's handles reach, the computed items among
+  those, and the longest backlog that it reaches, shared or not. Cells that two or more lines reach are
+  shared, and the account counts them and their computed items.
+- Lines that keep more cells alone come first. Ties go by name in code point order, with the unnamed
+  line first.
+- A backlog's length is the number of a list's entries that follow one another with no waiting work
+  between, whether or not their items are computed. In a list that loops, each counts once. A line that
+  reaches no computed entry has none.
+- What holds a backlog is whatever refers to its first entry, of the things that the line has or
+  reaches: "handle", "pair", "list" for an entry in a list of lists, or a waiting operation, by the name
+  that the program called. In a tie, "handle" wins, and then the first word in alphabetical order. The
+  same goes for a tie between two backlogs, and any entry of a loop can be its first.
+- Many names don't multiply the time that it takes, and no depth or loop in the heap stops it.
