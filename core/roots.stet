@@ -6,6 +6,9 @@ import ./cells { Address }
 // Names one root. A slot is used again, but a serial number never is.
 pub data RootId { slot: u32, serial: Int }
 
+// Roots that took their name from one another share its text, which is freed with the last of them.
+pub type Name = Frozen<Text>
+
 // The held addresses are packed together, so a collection never visits a vacant slot.
 pub type Roots {
   pub readonly addresses: List<Address>,
@@ -16,6 +19,8 @@ pub type Roots {
   slots: List<u32>,
   // Where each slot is in those lists.
   positions: List<u32>,
+  // Only the roots that have a name are here, so a program that names nothing looks nothing up.
+  names: Map<RootId, Name>,
   // The most slots that there have been since memory was last given back.
   high_water: Size,
 }
@@ -53,7 +58,15 @@ pub spec fn Roots.differs_only_at(self, before: Roots, id: RootId) -> Bool {
 const min_slots = 16
 
 pub fn Roots.new() -> Roots {
-  Roots { addresses: [], serials: [], next_serial: 0, slots: [], positions: [], high_water: 0 }
+  Roots {
+    addresses: [],
+    serials: [],
+    next_serial: 0,
+    slots: [],
+    positions: [],
+    names: Map(),
+    high_water: 0,
+  }
 }
 
 pub fn Roots.count(self) -> Size { @addresses.size }
@@ -78,7 +91,7 @@ pub inline fn Roots.add(edit self, address: Address) -> RootId {
   @addresses.push(address)
   @serials.push(@next_serial)
   @next_serial += 1
-  RootId { slot: @slots[position], serial: @serials[position] }
+  @id_at(position)
 }
 
 pub inline fn Roots.get(self, id: RootId) -> Address {
@@ -93,11 +106,24 @@ pub inline fn Roots.set(edit self, id: RootId, address: Address) {
   @addresses[@position_of(id)] = address
 }
 
+pub inline fn Roots.name_of(self, id: RootId) -> Name? {
+  if @names.is_empty() { none } else { @names.get(id) }
+}
+
+pub fn Roots.set_name(edit self, id: RootId, take name: Name?) {
+  _ = @position_of(id)
+  match take name {
+    some(text) => @names[id] = text
+    none => @names.swap_remove(id)
+  }
+}
+
 pub inline fn Roots.remove(edit self, id: RootId) -> Address {
   claim (old self).held(id) == result and @is_gone(id)
   claim @differs_only_at(old self, id) and @count() == (old self).count() - 1
 
   position = @position_of(id)
+  if not @names.is_empty() { @names.swap_remove(id) }
   if position < @addresses.size - 1 { @swap_slots(position, @addresses.size - 1) }
   address = @addresses.swap_remove(position)
   _ = @serials.swap_remove(position)
@@ -111,6 +137,10 @@ pub fn Roots.truncate(edit self, count: Size) {
   claim @count() == min(count, (old self).count())
   claim every id: RootId {
     @held(id) == if (old self).is_among_first(id, count) { (old self).held(id) } else { none }
+  }
+
+  if not @names.is_empty() {
+    for position in count..@addresses.size { @names.swap_remove(@id_at(position)) }
   }
 
   @addresses.truncate(count)
@@ -131,6 +161,11 @@ pub fn Roots.give_back_memory(edit self) {
   @serials.shrink_to_fit()
   @slots.shrink_to_fit()
   @positions.shrink_to_fit()
+  @names.shrink_to_fit()
+}
+
+inline fn Roots.id_at(self, position: Size) -> RootId {
+  RootId { slot: @slots[position], serial: @serials[position] }
 }
 
 inline fn Roots.position_of(self, id: RootId) -> u32 {
