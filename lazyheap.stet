@@ -5,6 +5,7 @@ pub module
 
 part evaluate, lists
 
+import ./core/account { NamedHandle, account_of }
 import ./core/cells { Address, Cell, Side, Work, allocate, is_direct, is_mark }
 import ./core/collector { Collection }
 import ./core/meaning {
@@ -14,6 +15,8 @@ import ./core/meaning {
 import ./core/roots { RootId, Roots }
 
 pub type Problem = cells.Problem
+pub type Account = account.Account
+pub type AccountLine = account.AccountLine
 
 // A handle to a value that may not have been computed yet. It keeps that value alive until it's
 // given to a method that takes it, or released. Use it only with the heap that it came from.
@@ -169,6 +172,11 @@ pub fn LazyHeap.define(edit self, take definition: Definition, take value: Lazy)
 pub fn LazyHeap.share(edit self, value: Lazy) -> Lazy { @hold(@roots.get(value.root)) }
 
 pub fn LazyHeap.release(edit self, take value: Lazy) { _ = @give_up(value) }
+
+// Gives a handle the name that the account lists it under. Empty text means no name.
+pub fn LazyHeap.set_name(edit self, value: Lazy, name: Str) {
+  @roots.set_name(value.root, if name.is_empty() { none } else { Frozen.of(Text(name)) })
+}
 
 // Computes a value that's an item, and returns it.
 pub fn LazyHeap.get(edit self, value: Lazy) -> Item fails Problem {
@@ -354,6 +362,16 @@ pub fn LazyHeap.report(self) -> Report {
     handles: @roots.count(),
     handle_slots: @roots.slot_count(),
   }
+}
+
+// Collects, and then says which handles keep the live cells alive.
+pub fn LazyHeap.account(edit self) -> Account {
+  @collect()
+  handles = List.filled_by(@roots.count(), position => {
+    NamedHandle { address: @roots.addresses[position], name: @roots.name_at(position) }
+  })
+
+  account_of(@cells, handles)
 }
 
 // The automatic pace allows twice as much allocation as the last collection had work, so collecting

@@ -80,6 +80,34 @@ pub spec fn is_direct<Item: Owned>(cell: Cell<Item>) -> Bool {
   cell is not :finished(_) and not is_mark(cell)
 }
 
+// The cells that a cell refers to, in a heap that has just been collected.
+pub inline fn parts_of<Item: Owned>(cell: Cell<Item>) -> (Address?, Address?) {
+  match cell {
+    :item(_) | :empty | :function(_) | :count(_) | :undefined | :failed(_) => (none, none)
+    :cons(a, b) | :pair(a, b) => (a, b)
+    :postponed(work) | :running(work) => inputs_of(work)
+    :finished(_) | :moved(_) | :moved_pair(_, _, _) | :waiting(_, _) | :passing | :bypassed(_) =>
+      panic("a collection leaves no such cell")
+  }
+}
+
+inline fn inputs_of(work: Work) -> (Address?, Address?) {
+  match work {
+    :select(_, source) => (source, none)
+    :iterate(a, b)
+      | :apply(a, b)
+      | :map(a, b)
+      | :filter(a, b)
+      | :span(a, b)
+      | :partition(a, b)
+      | :split_at(a, b)
+      | :append(a, b)
+      | :interleave(a, b)
+      | :build(a, b) => (a, b)
+    :building => (none, none)
+  }
+}
+
 // Adds a cell at the end of a space.
 pub inline fn allocate<Item: Owned>(
   edit cells: List<Cell<Item>>,

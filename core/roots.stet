@@ -110,6 +110,11 @@ pub inline fn Roots.name_of(self, id: RootId) -> Name? {
   if @names.is_empty() { none } else { @names.get(id) }
 }
 
+// The name of the root at a position in `addresses`, or empty text if it has none.
+pub fn Roots.name_at(self, position: Size) -> Str {
+  if @names.get(@id_at(position)) is some(name) { name.value } else { "" }
+}
+
 pub fn Roots.set_name(edit self, id: RootId, take name: Name?) {
   _ = @position_of(id)
   match take name {

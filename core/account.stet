@@ -1,0 +1,56 @@
+// An account of who keeps a heap's cells alive. Like the collector, it knows nothing of the
+// evaluator or of the program's functions.
+
+import ./cells { Address, Cell }
+import ./keepers { Hold, find_keepers }
+
+pub data Account {
+  // Those that keep more cells alone come first, and ties go by name.
+  lines: List<AccountLine> = [],
+  // The cells that two or more lines reach, and how many of those are computed items.
+  shared_cells: Int = 0,
+  shared_items: Int = 0,
+}
+
+// What the handles with one name keep alive. The name is empty for those that have none.
+pub data AccountLine {
+  name: Text,
+  handles: Int = 0,
+  // The cells that no other line reaches, which releasing these handles would free, and how many of
+  // those are computed items.
+  cells_alone: Int = 0,
+  items_alone: Int = 0,
+}
+
+pub data NamedHandle { address: Address, name: Str }
+
+// The cells are those that a collection has just kept.
+pub fn account_of<Item: Owned>(cells: [Cell<Item>], handles: [NamedHandle]) -> Account {
+  var account = Account {}, holds = List<Hold>(), line_numbers = Map<Str, u32>()
+  for handle in handles {
+    line = line_numbers.get_or_insert(handle.name, u32(account.lines.size))
+    if line == account.lines.size { account.lines.push(AccountLine { name: handle.name }) }
+    account.lines[line].handles += 1
+    holds.push(Hold { address: handle.address, line })
+  }
+
+  for at, keeper in find_keepers(cells, holds) {
+    items = if cells[at] is :item(_) { 1 } else { 0 }
+    match keeper {
+      :only(line) => {
+        account.lines[line].cells_alone += 1
+        account.lines[line].items_alone += items
+      }
+      :several => {
+        account.shared_cells += 1
+        account.shared_items += items
+      }
+      // Running work is no exception, since it's reached from the handle that's being read.
+      :nobody => panic("no handle reaches a live cell")
+    }
+  }
+
+  // Text is ordered by its UTF-8 bytes, which is the order of its code points.
+  account.lines.sort_by(line => (-line.cells_alone, line.name[..]))
+  account
+}

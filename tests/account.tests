@@ -1,0 +1,103 @@
+import lazyheap { Account, AccountLine, Lazy, LazyHeap }
+import ./helpers { live_cells, named, paces, play, plus }
+
+// The endless list 1, 2, 3, and so on.
+fn rotation(edit heap: LazyHeap<Int>) -> Lazy { heap.iterate(1, plus(_, 1)) }
+
+fn line(name: Str, cells: Int, items: Int) -> AccountLine {
+  AccountLine { name, handles: 1, cells_alone: cells, items_alone: items }
+}
+
+test "lines that keep more come first, and then the unnamed one" {
+  var heap = LazyHeap<Int>.new(each(paces))
+  expect heap.account() == Account { lines: [], shared_cells: 0, shared_items: 0 }
+  _ = named(edit heap, "b", heap.list([1, 2, 3]))
+  _ = named(edit heap, "a", heap.list([4, 5]))
+  _ = heap.list([6, 7])
+  expect heap.account() == Account {
+    lines: [
+      line("b", cells: 7, items: 3),
+      line("", cells: 5, items: 2),
+      line("a", cells: 5, items: 2),
+    ],
+  }
+
+  expect heap.report().live_cells == 17
+}
+
+test "names are ordered by code point" {
+  var heap = LazyHeap<Int>.new()
+  names: List<Text> = ["", " ", "10", "9", "Z", "a", "a b", "é", "\u{ff5e}", "\u{1f3b5}"]
+  for name in reverse names { _ = named(edit heap, name, heap.empty()) }
+  expect heap.account().lines.map(each => each.name) == names
+}
+
+test "what two lines reach is shared, and releasing a line frees the rest of what it kept" {
+  var heap = LazyHeap<Int>.new(each(paces))
+  archive = named(edit heap, "archive", heap.list([1, 2, 3, 4, 5]))
+  var on_air = named(edit heap, "on air", heap.share(archive))
+  expect play(edit heap, edit on_air, 2) == [1, 2]
+  expect heap.account() == Account {
+    lines: [line("archive", cells: 4, items: 2), line("on air", cells: 0, items: 0)],
+    shared_cells: 7,
+    shared_items: 3,
+  }
+
+  heap.release(archive)
+  expect live_cells(edit heap) == 7
+}
+
+test "handles with the same name make one line, and share nothing with each other" {
+  var heap = LazyHeap<Int>.new(each(paces))
+  list = named(edit heap, "show", heap.list([1, 2]))
+  _ = named(edit heap, "show", heap.share(list))
+  _ = named(edit heap, "show", heap.item(3))
+  expect heap.account()
+    == Account { lines: [AccountLine { ..line("show", cells: 6, items: 3), handles: 3 }] }
+}
+
+test "a definition that hasn't been used is an unnamed handle" {
+  var heap = LazyHeap<Int>.new(each(paces))
+  (value, definition) = heap.declare()
+  heap.set_name(value, "news")
+  expect heap.account() == Account {
+    lines: [line("", cells: 0, items: 0), line("news", cells: 0, items: 0)],
+    shared_cells: 1,
+  }
+
+  heap.define(definition, named(edit heap, "bulletin", heap.item(1)))
+  expect heap.account() == Account { lines: [line("news", cells: 1, items: 1)] }
+}
+
+fn never_run(edit _heap: LazyHeap<Int>, take _list: Lazy) -> Lazy { panic("the function ran") }
+
+test "an account makes one collection and runs nothing, even with a loop in the heap" {
+  var heap = LazyHeap<Int>.new(each(paces), performs_selections: each(true, false))
+  (knot, definition) = heap.declare()
+  heap.define(definition, heap.first(heap.share(knot)))
+  heap.set_name(knot, "knot")
+  _ = named(edit heap, "later", heap.postpone(heap.list([1, 2, 3]), never_run))
+
+  before = heap.report()
+  expect heap.account()
+    == Account { lines: [line("later", cells: 9, items: 3), line("knot", cells: 1, items: 0)] }
+
+  expect heap.report().collections == before.collections + 1
+  expect heap.report().computations == before.computations
+  expect heap.get(knot) fails :depends_on_itself
+}
+
+fn check_account(edit heap: LazyHeap<Int>, take list: Lazy) -> Lazy {
+  // The two running cells, and the list that's waiting to be appended.
+  expect heap.account()
+    == Account { lines: [line("on air", cells: 9, items: 3), line("", cells: 3, items: 1)] }
+
+  list
+}
+
+test "inside a postponed function, running work is kept by the handle that's being read" {
+  var heap = LazyHeap<Int>.new(each(paces))
+  var list = heap.append(heap.postpone(heap.list([1]), check_account), heap.list([2, 3, 4]))
+  heap.set_name(list, "on air")
+  expect play(edit heap, edit list, 5) == [1, 2, 3, 4]
+}
