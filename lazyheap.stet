@@ -12,7 +12,7 @@ import ./core/meaning {
   Move, Snapshot, functions_are_distinct, has_no_ready_selection, has_parent, one_step, same_items,
   uses_all_functions,
 }
-import ./core/roots { RootId, Roots }
+import ./core/roots { Name, RootId, Roots }
 
 pub type Problem = cells.Problem
 pub type Account = account.Account
@@ -112,7 +112,8 @@ pub fn LazyHeap.empty(edit self) -> Lazy { @hold_new(:empty) }
 
 // The list that starts with head, and goes on with the list tail.
 pub fn LazyHeap.cons(edit self, take head: Lazy, take tail: Lazy) -> Lazy {
-  @hold_new(:cons(@give_up(head), @give_up(tail)))
+  name = @name_of(head) else @name_of(tail)
+  @hold_new(:cons(@give_up(head), @give_up(tail)), name)
 }
 
 pub fn LazyHeap.list(edit self, items: [Item]) -> Lazy {
@@ -126,23 +127,25 @@ pub fn LazyHeap.list(edit self, items: [Item]) -> Lazy {
 }
 
 pub fn LazyHeap.pair(edit self, take first: Lazy, take second: Lazy) -> Lazy {
-  @hold_new(:pair(@give_up(first), @give_up(second)))
+  name = @name_of(first) else @name_of(second)
+  @hold_new(:pair(@give_up(first), @give_up(second)), name)
 }
 
 // Selects a pair's first half, without computing the pair. Once something else has computed it, the
 // next collection performs the selection, and this stops keeping the other half alive.
-pub fn LazyHeap.first(edit self, take pair: Lazy) -> Lazy {
-  @hold_new(:postponed(:select(:first, @give_up(pair))))
-}
+pub fn LazyHeap.first(edit self, take pair: Lazy) -> Lazy { @select(:first, pair) }
 
-pub fn LazyHeap.second(edit self, take pair: Lazy) -> Lazy {
-  @hold_new(:postponed(:select(:second, @give_up(pair))))
-}
+pub fn LazyHeap.second(edit self, take pair: Lazy) -> Lazy { @select(:second, pair) }
 
 // Selects both halves of a pair, without computing it.
 pub fn LazyHeap.halves(edit self, take pair: Lazy) -> (Lazy, Lazy) {
   first = @first(@share(pair))
   (first, @second(pair))
+}
+
+inline fn LazyHeap.select(edit self, side: Side, take pair: Lazy) -> Lazy {
+  name = @name_of(pair)
+  @hold_new(:postponed(:select(side, @give_up(pair))), name)
 }
 
 // Postpones a computation of your own, which is a named function. It's called at most once, when
@@ -154,7 +157,8 @@ pub fn LazyHeap.postpone(
   take argument: Lazy,
   take build: fn(edit LazyHeap<Item>, take Lazy) -> Lazy fails Problem,
 ) -> Lazy {
-  @hold_new(:postponed(:build(@store(:build(build)), @give_up(argument))))
+  name = @name_of(argument)
+  @hold_new(:postponed(:build(@store(:build(build)), @give_up(argument))), name)
 }
 
 // Returns a value that will be defined later, so that its definition can refer to it.
@@ -169,11 +173,14 @@ pub fn LazyHeap.define(edit self, take definition: Definition, take value: Lazy)
 }
 
 // Returns a second handle to the same value, which is still only computed once.
-pub fn LazyHeap.share(edit self, value: Lazy) -> Lazy { @hold(@roots.get(value.root)) }
+pub fn LazyHeap.share(edit self, value: Lazy) -> Lazy {
+  @hold(@roots.get(value.root), @name_of(value))
+}
 
 pub fn LazyHeap.release(edit self, take value: Lazy) { _ = @give_up(value) }
 
-// Gives a handle the name that the account lists it under. Empty text means no name.
+// Gives a handle the name that the account lists it under. Empty text means no name. A handle
+// that a call makes from others takes the name of the first of them that has one.
 pub fn LazyHeap.set_name(edit self, value: Lazy, name: Str) {
   @roots.set_name(value.root, if name.is_empty() { none } else { Frozen.of(Text(name)) })
 }
@@ -206,7 +213,7 @@ pub fn LazyHeap.next(edit self, edit list: Lazy) -> Item? fails Problem {
 pub fn LazyHeap.next_lazy(edit self, edit list: Lazy) -> Lazy? fails Problem {
   (head, tail) = try @open(list)
   @roots.set(list.root, tail)
-  @hold(head)
+  @hold(head, @name_of(list))
 }
 
 // Computes a list's first cell, and returns its head and tail, or none if the list is empty.
@@ -385,17 +392,20 @@ fn next_limit(pace: Pace, live_cells: Size, root_count: Size) -> Int {
 }
 
 // This may collect, so any address that the caller has is stale afterward.
-fn LazyHeap.hold(edit self, address: Address) -> Lazy {
+fn LazyHeap.hold(edit self, address: Address, take name: Name? = none) -> Lazy {
   root = @roots.add(address)
+  if name is not none { @roots.set_name(root, name) }
   if @cells.size >= @limit { @collect() }
   Lazy { root }
 }
 
-inline fn LazyHeap.hold_new(edit self, take cell: Cell<Item>) -> Lazy {
+inline fn LazyHeap.hold_new(edit self, take cell: Cell<Item>, take name: Name? = none) -> Lazy {
   proved require is_direct(cell) and cell is not :function(_)
 
-  @hold(allocate(edit @cells, cell))
+  @hold(allocate(edit @cells, cell), name)
 }
+
+inline fn LazyHeap.name_of(self, value: Lazy) -> Name? { @roots.name_of(value.root) }
 
 // The address is only good until the next collection.
 fn LazyHeap.give_up(edit self, take value: Lazy) -> Address { @roots.remove(value.root) }

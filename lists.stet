@@ -19,44 +19,52 @@ pub fn LazyHeap.iterate(edit self, take start: Item, take next: fn(Item) -> Item
 // growing.
 pub fn LazyHeap.cycle(edit self, take list: Lazy) -> Lazy {
   (whole, definition) = @declare()
+  @roots.set_name(whole.root, @name_of(list))
   @define(definition, @append(list, @share(whole)))
   whole
 }
 
 pub fn LazyHeap.map(edit self, take list: Lazy, take change: fn(Item) -> Item) -> Lazy {
-  @hold_new(:postponed(:map(@store(:change(change)), @give_up(list))))
+  name = @name_of(list)
+  @hold_new(:postponed(:map(@store(:change(change)), @give_up(list))), name)
 }
 
 // If the list is endless and no more of its items pass, reading the result never ends.
 pub fn LazyHeap.filter(edit self, take list: Lazy, take passes: fn(Item) -> Bool) -> Lazy {
-  @hold_new(:postponed(:filter(@store(:check(passes)), @give_up(list))))
+  name = @name_of(list)
+  @hold_new(:postponed(:filter(@store(:check(passes)), @give_up(list))), name)
 }
 
 pub fn LazyHeap.append(edit self, take front: Lazy, take back: Lazy) -> Lazy {
-  @hold_new(:postponed(:append(@give_up(front), @give_up(back))))
+  name = @name_of(front) else @name_of(back)
+  @hold_new(:postponed(:append(@give_up(front), @give_up(back))), name)
 }
 
 // Takes an item from each list in turn. When one ends, the rest of the other follows.
 pub fn LazyHeap.interleave(edit self, take one: Lazy, take other: Lazy) -> Lazy {
-  @hold_new(:postponed(:interleave(@give_up(one), @give_up(other))))
+  name = @name_of(one) else @name_of(other)
+  @hold_new(:postponed(:interleave(@give_up(one), @give_up(other))), name)
 }
 
 // The pair of a list's first count items, or all of them if it's shorter, and the rest.
 pub fn LazyHeap.split_at(edit self, take list: Lazy, count: Size) -> Lazy {
-  @hold_new(:postponed(:split_at(allocate(edit @cells, :count(count)), @give_up(list))))
+  name = @name_of(list)
+  @hold_new(:postponed(:split_at(allocate(edit @cells, :count(count)), @give_up(list))), name)
 }
 
 // The pair of the items before the first one that doesn't pass, and the rest. If the list is
 // endless and all of it passes, reading the rest never ends.
 pub fn LazyHeap.span(edit self, take list: Lazy, take passes: fn(Item) -> Bool) -> Lazy {
-  @hold_new(:postponed(:span(@store(:check(passes)), @give_up(list))))
+  name = @name_of(list)
+  @hold_new(:postponed(:span(@store(:check(passes)), @give_up(list))), name)
 }
 
 // The pair of the items that pass and those that don't. While you hold both halves and read only
 // one, the other's items stay alive, since you may still play them. As with filter, the search for
 // a half's next item may never end if the list doesn't.
 pub fn LazyHeap.partition(edit self, take list: Lazy, take passes: fn(Item) -> Bool) -> Lazy {
-  @hold_new(:postponed(:partition(@store(:check(passes)), @give_up(list))))
+  name = @name_of(list)
+  @hold_new(:postponed(:partition(@store(:check(passes)), @give_up(list))), name)
 }
 
 // Returns a cell that stands for a function, which is kept for as long as the cell is.

@@ -47,6 +47,34 @@ test "what two lines reach is shared, and releasing a line frees the rest of wha
   expect live_cells(edit heap) == 7
 }
 
+test "a dropped handle keeps its name, and is found" {
+  var heap = LazyHeap<Int>.new()
+  var tracks = named(edit heap, "tracks", rotation(edit heap))
+  _ = heap.share(tracks)
+  heap.set_name(tracks, "on air")
+  for _ in 0..1_000_000 { _ = heap.next(edit tracks) }
+  expect heap.account() == Account {
+    lines: [line("tracks", cells: 1_999_999, items: 999_999), line("on air", cells: 0, items: 0)],
+    shared_cells: 3,
+    shared_items: 1,
+  }
+}
+
+test "a kept pair is found" {
+  var heap = LazyHeap<Int>.new(each(paces))
+  pair = heap.split_at(named(edit heap, "tracks", rotation(edit heap)), 1000)
+  var show = named(edit heap, "show", heap.first(heap.share(pair)))
+  expect play(edit heap, edit show, 1000).size == 1000
+  expect heap.account() == Account {
+    lines: [line("tracks", cells: 2001, items: 999), line("show", cells: 0, items: 0)],
+    shared_cells: 6,
+    shared_items: 1,
+  }
+
+  heap.release(pair)
+  expect live_cells(edit heap) == 6
+}
+
 test "handles with the same name make one line, and share nothing with each other" {
   var heap = LazyHeap<Int>.new(each(paces))
   list = named(edit heap, "show", heap.list([1, 2]))

@@ -93,3 +93,14 @@ test "another heap's handle is refused, though this one has a handle in the same
 
   expect heard == refusal
 }
+
+test "a handle that has been released can't be named" {
+  heard = outcome_of(() => {
+    var heap = LazyHeap<Entry>.new()
+    (_, escaped) = take_steps(edit heap, [:escape(0), :hold])
+    heap.set_name(escaped[0].value, "stale")
+    "accepted"
+  })
+
+  expect heard == refusal
+}
