@@ -6,6 +6,7 @@ pub module
 part evaluate, lists
 
 import ./core/account { NamedHandle, account_of }
+import ./core/backlogs
 import ./core/cells { Address, Cell, Side, Work, allocate, is_direct, is_mark }
 import ./core/collector { Collection }
 import ./core/meaning {
@@ -17,6 +18,8 @@ import ./core/roots { Name, RootId, Roots }
 pub type Problem = cells.Problem
 pub type Account = account.Account
 pub type AccountLine = account.AccountLine
+pub type Backlog = backlogs.Backlog
+pub type Holder = backlogs.Holder
 
 // A handle to a value that may not have been computed yet. It keeps that value alive until it's
 // given to a method that takes it, or released. Use it only with the heap that it came from.

@@ -1,6 +1,7 @@
 // An account of who keeps a heap's cells alive. Like the collector, it knows nothing of the
 // evaluator or of the program's functions.
 
+import ./backlogs { Backlog, Backlogs, longer_of }
 import ./cells { Address, Cell }
 import ./keepers { Hold, find_keepers }
 
@@ -20,6 +21,8 @@ pub data AccountLine {
   // those are computed items.
   cells_alone: Int = 0,
   items_alone: Int = 0,
+  // The longest that these handles reach, shared or not.
+  backlog: Backlog? = none,
 }
 
 pub data NamedHandle { address: Address, name: Str }
@@ -48,6 +51,12 @@ pub fn account_of<Item: Owned>(cells: [Cell<Item>], handles: [NamedHandle]) -> A
       // Running work is no exception, since it's reached from the handle that's being read.
       :nobody => panic("no handle reaches a live cell")
     }
+  }
+
+  backlogs = Backlogs.of(cells)
+  for hold in holds {
+    edit line = account.lines[hold.line]
+    line.backlog = longer_of(line.backlog, backlogs.of_handle(hold.address))
   }
 
   // Text is ordered by its UTF-8 bytes, which is the order of its code points.

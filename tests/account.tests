@@ -1,11 +1,11 @@
-import lazyheap { Account, AccountLine, Lazy, LazyHeap }
-import ./helpers { live_cells, named, paces, play, plus }
+import lazyheap { Account, AccountLine, Backlog, Lazy, LazyHeap }
+import ./helpers { held_by, is_multiple, live_cells, named, paces, play, plus }
 
 // The endless list 1, 2, 3, and so on.
 fn rotation(edit heap: LazyHeap<Int>) -> Lazy { heap.iterate(1, plus(_, 1)) }
 
-fn line(name: Str, cells: Int, items: Int) -> AccountLine {
-  AccountLine { name, handles: 1, cells_alone: cells, items_alone: items }
+fn line(name: Str, cells: Int, items: Int, backlog: Backlog? = none) -> AccountLine {
+  AccountLine { name, handles: 1, cells_alone: cells, items_alone: items, backlog }
 }
 
 test "lines that keep more come first, and then the unnamed one" {
@@ -16,9 +16,9 @@ test "lines that keep more come first, and then the unnamed one" {
   _ = heap.list([6, 7])
   expect heap.account() == Account {
     lines: [
-      line("b", cells: 7, items: 3),
-      line("", cells: 5, items: 2),
-      line("a", cells: 5, items: 2),
+      line("b", cells: 7, items: 3, held_by(:handle, 3)),
+      line("", cells: 5, items: 2, held_by(:handle, 2)),
+      line("a", cells: 5, items: 2, held_by(:handle, 2)),
     ],
   }
 
@@ -38,7 +38,10 @@ test "what two lines reach is shared, and releasing a line frees the rest of wha
   var on_air = named(edit heap, "on air", heap.share(archive))
   expect play(edit heap, edit on_air, 2) == [1, 2]
   expect heap.account() == Account {
-    lines: [line("archive", cells: 4, items: 2), line("on air", cells: 0, items: 0)],
+    lines: [
+      line("archive", cells: 4, items: 2, held_by(:handle, 5)),
+      line("on air", cells: 0, items: 0, held_by(:handle, 3)),
+    ],
     shared_cells: 7,
     shared_items: 3,
   }
@@ -54,7 +57,10 @@ test "a dropped handle keeps its name, and is found" {
   heap.set_name(tracks, "on air")
   for _ in 0..1_000_000 { _ = heap.next(edit tracks) }
   expect heap.account() == Account {
-    lines: [line("tracks", cells: 1_999_999, items: 999_999), line("on air", cells: 0, items: 0)],
+    lines: [
+      line("tracks", cells: 1_999_999, items: 999_999, held_by(:handle, 1_000_000)),
+      line("on air", cells: 0, items: 0),
+    ],
     shared_cells: 3,
     shared_items: 1,
   }
@@ -66,7 +72,10 @@ test "a kept pair is found" {
   var show = named(edit heap, "show", heap.first(heap.share(pair)))
   expect play(edit heap, edit show, 1000).size == 1000
   expect heap.account() == Account {
-    lines: [line("tracks", cells: 2001, items: 999), line("show", cells: 0, items: 0)],
+    lines: [
+      line("tracks", cells: 2001, items: 999, held_by(:pair, 1000)),
+      line("show", cells: 0, items: 0),
+    ],
     shared_cells: 6,
     shared_items: 1,
   }
@@ -75,13 +84,28 @@ test "a kept pair is found" {
   expect live_cells(edit heap) == 6
 }
 
+fn is_music(track: Int) -> Bool { not is_multiple(track, 3) }
+
+test "the half of a partition that's played too slowly is found" {
+  var heap = LazyHeap<Int>.new(each(paces))
+  (music, adverts) = heap.halves(heap.partition(rotation(edit heap), is_music))
+  heap.set_name(music, "music")
+  heap.set_name(adverts, "adverts")
+  var playlist = heap.interleave(music, adverts)
+  expect play(edit heap, edit playlist, 2000).last() == 3000
+  lines = heap.account().lines
+  expect lines.size == 1 and lines[0].name == "music" and lines[0].handles == 1
+  expect lines[0].backlog == held_by(:interleave, 1000)
+}
+
 test "handles with the same name make one line, and share nothing with each other" {
   var heap = LazyHeap<Int>.new(each(paces))
   list = named(edit heap, "show", heap.list([1, 2]))
   _ = named(edit heap, "show", heap.share(list))
   _ = named(edit heap, "show", heap.item(3))
-  expect heap.account()
-    == Account { lines: [AccountLine { ..line("show", cells: 6, items: 3), handles: 3 }] }
+  expect heap.account() == Account {
+    lines: [AccountLine { ..line("show", cells: 6, items: 3, held_by(:handle, 2)), handles: 3 }],
+  }
 }
 
 test "a definition that hasn't been used is an unnamed handle" {
@@ -107,8 +131,12 @@ test "an account makes one collection and runs nothing, even with a loop in the 
   _ = named(edit heap, "later", heap.postpone(heap.list([1, 2, 3]), never_run))
 
   before = heap.report()
-  expect heap.account()
-    == Account { lines: [line("later", cells: 9, items: 3), line("knot", cells: 1, items: 0)] }
+  expect heap.account() == Account {
+    lines: [
+      line("later", cells: 9, items: 3, held_by(:postpone, 3)),
+      line("knot", cells: 1, items: 0),
+    ],
+  }
 
   expect heap.report().collections == before.collections + 1
   expect heap.report().computations == before.computations
@@ -117,8 +145,12 @@ test "an account makes one collection and runs nothing, even with a loop in the 
 
 fn check_account(edit heap: LazyHeap<Int>, take list: Lazy) -> Lazy {
   // The two running cells, and the list that's waiting to be appended.
-  expect heap.account()
-    == Account { lines: [line("on air", cells: 9, items: 3), line("", cells: 3, items: 1)] }
+  expect heap.account() == Account {
+    lines: [
+      line("on air", cells: 9, items: 3, held_by(:append, 3)),
+      line("", cells: 3, items: 1, held_by(:handle, 1)),
+    ],
+  }
 
   list
 }

@@ -1,4 +1,4 @@
-import lazyheap { Lazy, LazyHeap, Pace }
+import lazyheap { Backlog, Holder, Lazy, LazyHeap, Pace }
 
 pub const paces: List<Pace> = [:manual, :automatic, :every(0), :every(1), :every(7)]
 
@@ -32,3 +32,5 @@ pub fn named(edit heap: LazyHeap<Int>, name: Str, take value: Lazy) -> Lazy {
   heap.set_name(value, name)
   value
 }
+
+pub fn held_by(holder: Holder, length: Int) -> Backlog { Backlog { length, holder } }
