@@ -129,6 +129,11 @@ inline fn LazyHeap.step(edit self) fails Problem {
       :empty => @finish_as(at, other)
       :cons(head, tail) => @finish(at, :cons(head, @later(:interleave(other, tail))))
     }
+    :cycle(rest, whole) => match @need_list(rest) {
+      :started => {}
+      :empty => @finish_as(at, whole)
+      :cons(head, tail) => @finish(at, :cons(head, @later(:cycle(tail, whole))))
+    }
     :build(function, argument) => @run_build(at, function, argument)
     :building => panic("work was started twice")
   }

@@ -20,7 +20,8 @@ pub fn LazyHeap.iterate(edit self, take start: Item, take next: fn(Item) -> Item
 pub fn LazyHeap.cycle(edit self, take list: Lazy) -> Lazy {
   (whole, definition) = @declare()
   @roots.set_name(whole.root, @name_of(list))
-  @define(definition, @append(list, @share(whole)))
+  again = @share(whole)
+  @define(definition, @hold_new(:postponed(:cycle(@give_up(list), @give_up(again)))))
   whole
 }
 

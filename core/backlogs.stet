@@ -7,6 +7,7 @@ import ./cells { Address, Cell, Work, parts_of }
 pub type Holder =
   | handle
   | append
+  | cycle
   | filter
   | first
   | interleave
@@ -93,6 +94,7 @@ fn operation_of(work: Work) -> (Holder, Address, Address)? {
     :split_at(_, list) => (:split_at, list, list)
     :append(front, back) => (:append, front, back)
     :interleave(one, other) => (:interleave, one, other)
+    :cycle(rest, whole) => (:cycle, rest, whole)
     :build(_, argument) => (:postpone, argument, argument)
     // Neither has an input that could be a list.
     :iterate(_, _) | :building => none

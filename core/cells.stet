@@ -39,6 +39,8 @@ pub type Work =
   // Two lists.
   | append(Address, Address)
   | interleave(Address, Address)
+  // The rest of a list, and the whole cycle. It's an append that the account can tell from others.
+  | cycle(Address, Address)
   // A function that builds a value, and its argument. Once it has started, it has no inputs to
   // keep.
   | build(Address, Address)
@@ -103,6 +105,7 @@ inline fn inputs_of(work: Work) -> (Address?, Address?) {
       | :split_at(a, b)
       | :append(a, b)
       | :interleave(a, b)
+      | :cycle(a, b)
       | :build(a, b) => (a, b)
     :building => (none, none)
   }

@@ -286,6 +286,7 @@ inline fn Collection.keep_inputs(edit self, work: Work) -> Work {
     :split_at(count, list) => :split_at(@keep(count), @keep(list))
     :append(front, back) => :append(@keep(front), @keep(back))
     :interleave(one, other) => :interleave(@keep(one), @keep(other))
+    :cycle(rest, whole) => :cycle(@keep(rest), @keep(whole))
     :build(function, argument) => :build(@keep(function), @keep(argument))
     :building => :building
   }

@@ -88,6 +88,7 @@ pub spec fn Move.is_same_work(self, work: Work, original: Work) -> Bool {
       | (:split_at(a, b), :split_at(old_a, old_b))
       | (:append(a, b), :append(old_a, old_b))
       | (:interleave(a, b), :interleave(old_a, old_b))
+      | (:cycle(a, b), :cycle(old_a, old_b))
       | (:build(a, b), :build(old_a, old_b)) => @stands_for(a, old_a) and @stands_for(b, old_b)
     (:building, :building) => true
     else => false
@@ -152,6 +153,7 @@ pub spec fn has_input(work: Work, address: Int) -> Bool {
       | :split_at(a, b)
       | :append(a, b)
       | :interleave(a, b)
+      | :cycle(a, b)
       | :build(a, b) => address == a or address == b
     :building => false
   }

@@ -84,6 +84,22 @@ test "a kept pair is found" {
   expect live_cells(edit heap) == 6
 }
 
+test "a cycle of an endless list is found" {
+  var heap = LazyHeap<Int>.new(each(paces))
+  var list = heap.cycle(named(edit heap, "loop", rotation(edit heap)))
+  expect play(edit heap, edit list, 1000).size == 1000
+  expect heap.account()
+    == Account { lines: [line("loop", cells: 2003, items: 1000, held_by(:cycle, 1000))] }
+}
+
+test "a cycle that has come round is a loop that its handle holds" {
+  var heap = LazyHeap<Int>.new(each(paces))
+  var list = heap.cycle(named(edit heap, "loop", heap.list([1, 2, 3])))
+  expect play(edit heap, edit list, 10) == [1, 2, 3, 1, 2, 3, 1, 2, 3, 1]
+  expect heap.account()
+    == Account { lines: [line("loop", cells: 6, items: 3, held_by(:handle, 3))] }
+}
+
 fn is_music(track: Int) -> Bool { not is_multiple(track, 3) }
 
 test "the half of a partition that's played too slowly is found" {

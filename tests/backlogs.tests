@@ -14,6 +14,7 @@ fn hold_with(edit heap: LazyHeap<Int>, holder: Holder, take list: Lazy) -> Lazy 
   match holder {
     :handle => list
     :append => heap.append(heap.empty(), list)
+    :cycle => heap.cycle(list)
     :filter => heap.filter(list, is_below(_, 1))
     :first => heap.first(list)
     :interleave => heap.interleave(list, heap.empty())
