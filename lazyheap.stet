@@ -142,8 +142,8 @@ pub fn LazyHeap.second(edit self, take pair: Lazy) -> Lazy { @select(:second, pa
 
 // Selects both halves of a pair, without computing it.
 pub fn LazyHeap.halves(edit self, take pair: Lazy) -> (Lazy, Lazy) {
-  first = @first(@share(pair))
-  (first, @second(pair))
+  first = @select(:first_of_halves, @share(pair))
+  (first, @select(:second_of_halves, pair))
 }
 
 inline fn LazyHeap.select(edit self, side: Side, take pair: Lazy) -> Lazy {

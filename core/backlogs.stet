@@ -10,6 +10,7 @@ pub type Holder =
   | cycle
   | filter
   | first
+  | halves
   | interleave
   | list
   | map
@@ -87,6 +88,7 @@ fn operation_of(work: Work) -> (Holder, Address, Address)? {
   match work {
     :select(:first, source) => (:first, source, source)
     :select(:second, source) => (:second, source, source)
+    :select(:first_of_halves | :second_of_halves, source) => (:halves, source, source)
     :apply(_, input) | :map(_, input) => (:map, input, input)
     :filter(_, list) => (:filter, list, list)
     :span(_, list) => (:span, list, list)

@@ -3,10 +3,11 @@
 // A cell's position in the heap. A collection changes it, so none is kept outside the heap's roots.
 pub type Address = u32
 
-pub type Side = first | second
+// The half that a selection asks for. `halves` has its own cases, so that the account can name it.
+pub type Side = first | second | first_of_halves | second_of_halves
 
 pub inline fn Side.of(self, first: Address, second: Address) -> Address {
-  if self is :first { first } else { second }
+  if self is :first | :first_of_halves { first } else { second }
 }
 
 pub type Problem = depends_on_itself | not_defined | not_an_item | not_a_list | not_a_pair

@@ -22,7 +22,7 @@ spec fn Snapshot.target_within(self, at: Address, depth: Int) -> Address? {
     some(:finished(next)) => @target_within(next, depth - 1)
     some(:postponed(:select(side, source))) if @performs_selections => {
       match @cells.get(try @target_within(source, depth - 1)) {
-        some(:pair(first, _)) if side is :first => @target_within(first, depth - 1)
+        some(:pair(first, _)) if is_first(side) => @target_within(first, depth - 1)
         some(:pair(_, second)) => @target_within(second, depth - 1)
         else => at
       }
@@ -30,6 +30,8 @@ spec fn Snapshot.target_within(self, at: Address, depth: Int) -> Address? {
     else => at
   }
 }
+
+spec fn is_first(side: Side) -> Bool { side is :first | :first_of_halves }
 
 // Up to count items from the front of a list, as far as they can be read without running any work.
 pub spec fn Snapshot.ready_items(self, list: Address, count: Int) -> [Item] {

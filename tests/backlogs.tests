@@ -17,6 +17,10 @@ fn hold_with(edit heap: LazyHeap<Int>, holder: Holder, take list: Lazy) -> Lazy 
     :cycle => heap.cycle(list)
     :filter => heap.filter(list, is_below(_, 1))
     :first => heap.first(list)
+    :halves => {
+      (first, second) = heap.halves(list)
+      heap.pair(first, second)
+    }
     :interleave => heap.interleave(list, heap.empty())
     :list => heap.cons(list, heap.empty())
     :map => heap.map(list, plus(_, 1))
@@ -85,6 +89,13 @@ test "an entry that map has yet to change is held by map" {
   var hours = heap.map(heap.cons(heap.list([1, 2]), heap.empty()), plus(_, 1))
   _ = heap.next_lazy(edit hours)
   expect backlog_in(edit heap) == held_by(:map, 2)
+}
+
+test "either of the selections that halves makes goes by that name" {
+  var heap = LazyHeap<Int>.new(each(paces))
+  (first, second) = heap.halves(heap.list([1, 2]))
+  if each(true, false) { heap.release(first) } else { heap.release(second) }
+  expect backlog_in(edit heap) == held_by(:halves, 2)
 }
 
 test "a selection is waiting work only if the collection left it" {

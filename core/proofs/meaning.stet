@@ -16,7 +16,7 @@ proof fn deeper_is_same<Item: Owned>(heap: Snapshot<Item>, at: Address, depth: I
     deeper_is_same(heap, source, depth - 1, deeper - 1)
     if heap.target_within(source, depth - 1) is some(pair)
         and heap.cells.get(pair) is some(:pair(first, second)) {
-      deeper_is_same(heap, if side is :first { first } else { second }, depth - 1, deeper - 1)
+      deeper_is_same(heap, if is_first(side) { first } else { second }, depth - 1, deeper - 1)
     }
   }
 }
@@ -113,7 +113,7 @@ proof fn needs_if_shallower<Item: Owned>(heap: Snapshot<Item>, one: Address, oth
 // The half that a selection gives, if its source comes to a computed pair.
 pub spec fn Snapshot.ready_half(self, side: Side, source: Address) -> Address? {
   :pair(first, second) = try @cells.get(try @target(source)) else return none
-  if side is :first { first } else { second }
+  if is_first(side) { first } else { second }
 }
 
 // What a cell's own contents say about its target.
