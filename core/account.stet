@@ -25,6 +25,38 @@ pub data AccountLine {
   backlog: Backlog? = none,
 }
 
+// One line of text for each of the account's lines, and a last one for the shared cells.
+pub Account is Shown {
+  fn text(self) -> Text {
+    var text = ""
+    for line in @lines { text.add("{line}\n") }
+    text + "shared: {amount(@shared_cells, @shared_items)}"
+  }
+}
+
+// A LogLine quotes and escapes the name, so that no name can pass for some other part of the log.
+pub AccountLine is Shown {
+  fn text(self) -> LogLine {
+    name: LogLine = if @name.is_empty() { "unnamed" } else { "{@name}" }
+    backlog: LogLine = match @backlog {
+      some(backlog) => "backlog of {backlog.length} held by {backlog.holder.name}"
+      none => "no backlog"
+    }
+
+    alone = amount(@cells_alone, @items_alone)
+    "{name}: {counted(@handles, "handle")}, {alone} alone, {backlog}"
+  }
+}
+
+fn amount(cells: Int, items: Int) -> LogLine {
+  "{counted(cells, "cell")} and {counted(items, "item")}"
+}
+
+// A LogLine would put quotes around what `with_noun` returns.
+fn counted(count: Int, noun: Str) -> LogLine {
+  if count == 1 { "1 {noun}" } else { "{count} {noun}s" }
+}
+
 pub data NamedHandle { address: Address, name: Str }
 
 // The cells are those that a collection has just kept.

@@ -177,3 +177,32 @@ test "inside a postponed function, running work is kept by the handle that's bei
   heap.set_name(list, "on air")
   expect play(edit heap, edit list, 5) == [1, 2, 3, 4]
 }
+
+test "an account prints as a line of text for each name, and one for what's shared" {
+  var heap = LazyHeap<Int>.new()
+  expect "{heap.account()}" == "shared: 0 cells and 0 items"
+
+  archive = named(edit heap, "archive", heap.list([1, 2, 3]))
+  _ = heap.share(archive)
+  var on_air = named(edit heap, "on air", heap.share(archive))
+  _ = play(edit heap, edit on_air, 2)
+  _ = heap.split_at(on_air, 1)
+  _ = heap.item(4)
+  expect "{heap.account()}" == """
+    "archive": 2 handles, 4 cells and 2 items alone, backlog of 3 held by handle
+    "on air": 1 handle, 2 cells and 0 items alone, backlog of 1 held by split_at
+    unnamed: 1 handle, 1 cell and 1 item alone, no backlog
+    shared: 3 cells and 1 item
+    """
+}
+
+test "no name can pass for another line of the text" {
+  (name, shown) = each<(Text, Text)>(
+    ("unnamed", `"unnamed"`),
+    ("shared", `"shared"`),
+    ("a\"\nshared: 0", `"a\x22\x0ashared: 0"`),
+  )
+
+  expect "{line(name, cells: 0, items: 0)}"
+    == "{shown}: 1 handle, 0 cells and 0 items alone, no backlog"
+}
