@@ -2,7 +2,7 @@
 // share values, define them in terms of each other, and sometimes use one of the wrong kind. Their
 // own postponed functions build values and catch failures.
 
-import lazyheap { Definition, Lazy, LazyHeap, Pace, Problem }
+import lazyheap { Account, Definition, Lazy, LazyHeap, Pace, Problem }
 import random
 import ./helpers { paces }
 import ./plain { Node, Plain, code_of }
@@ -53,7 +53,16 @@ type Make =
 
 // `define` defines the newest value that's still undefined, and `forget` puts an empty list in a
 // value's place. `skip` passes a list's first item without computing it, and `peek` then gets it.
-type Step = make(Make) | define(Int) | play(Int) | skip(Int) | peek(Int) | forget(Int) | collect
+type Step =
+  | make(Make)
+  | define(Int)
+  | play(Int)
+  | skip(Int)
+  | peek(Int)
+  | forget(Int)
+  | collect
+  | name(Int, Text)
+  | account
 
 fn random_program(seed: Int) -> List<Step> {
   var rng = random.new(seed), steps: List<Step> = [:make(:naturals), :make(:split_at(0, 3))]
@@ -109,7 +118,7 @@ fn run_plain(steps: [Step]) -> (List<Text>, Int) {
       }
       :define(a) => if undefined.pop() is some(at) { plain.nodes[at] = :same_as(values[a]) }
       :forget(a) => values[a] = plain.add(:empty)
-      :collect => {}
+      :collect | :name(_, _) | :account => {}
       :play(a) | :skip(a) | :peek(a) => {
         outcome = read_plain(edit plain, edit values[a], step) catch stuck { stuck.reason }
         if outcome == "too_long" { return (heard, done) }
@@ -186,6 +195,8 @@ fn run<Item: Owned + Copy + Numbered>(
         heap.collect()
         expect heap.report().computations == before
       }
+      :name(a, name) => heap.set_name(values[a], name)
+      :account => _ = checked_account(edit heap)
       :play(a) | :skip(a) | :peek(a) => {
         heard.push(read_value(edit heap, edit values[a], step) catch problem { Text(problem.name) })
       }
@@ -193,10 +204,35 @@ fn run<Item: Owned + Copy + Numbered>(
   }
 
   for definition in take undefined { heap.define(definition, heap.empty()) }
+  if steps.has(:account) { release_line_by_line(edit heap, edit values) }
   for value in take values { heap.release(value) }
   heap.collect()
   expect heap.report().live_cells == 0 and heap.report().handles == 0
   (heard, heap.report().computations)
+}
+
+fn checked_account<Item: Owned + Copy>(edit heap: LazyHeap<Item>) -> Account {
+  before = heap.report()
+  account = heap.account()
+  after = heap.report()
+  expect after.collections == before.collections + 1 and after.computations == before.computations
+  expect account.lines.sum(line => line.cells_alone) + account.shared_cells == after.live_cells
+  expect account.lines.sum(line => line.handles) == after.handles
+  account
+}
+
+// Gives each run of five values a name, and checks what releasing each of those lines frees.
+fn release_line_by_line<Item: Owned + Copy>(edit heap: LazyHeap<Item>, edit values: List<Lazy>) {
+  for n, value in values { heap.set_name(value, "{n / 5}") }
+  while not values.is_empty() {
+    last = (values.size - 1) / 5
+    account = checked_account(edit heap)
+    line = account.lines.first_where(line => line.name == "{last}") else panic("it has a line")
+    live_cells = heap.report().live_cells
+    for value in take values.split_off(5 * last) { heap.release(value) }
+    heap.collect()
+    expect heap.report().live_cells == live_cells - line.cells_alone
+  }
 }
 
 fn read_value<Item: Owned + Copy + Numbered>(
@@ -283,12 +319,17 @@ fn swap_halves<Item: Owned + Copy>(edit heap: LazyHeap<Item>, take pair: Lazy) -
   heap.pair(second, first)
 }
 
-// This declares and defines a value, and collects, while work is running.
+// This declares and defines a value, collects and takes an account, while work is running.
 fn cycle_and_collect<Item: Owned + Copy>(edit heap: LazyHeap<Item>, take list: Lazy) -> Lazy {
   whole = heap.cycle(list)
 
   // The run that the others are compared with never collects.
-  if heap.report().collections > 0 { heap.collect() }
+  if heap.report().collections > 0 {
+    heap.collect()
+    heap.set_name(whole, "cycle")
+    _ = checked_account(edit heap)
+  }
+
   whole
 }
 
@@ -313,6 +354,32 @@ test "a program gives the same items, for the same work, whenever collections ha
     expect run<Int>(steps, pace) == (expected, computations)
     expect run<Title>(steps, pace) == (expected, computations)
     expect run<Int>(steps, pace, performs_selections: false) == (expected, computations)
+  }
+}
+
+// Puts names and accounts between a program's steps.
+fn with_accounts(steps: [Step], seed: Int) -> List<Step> {
+  var rng = random.new(seed), mixed = List<Step>(), made = 0
+  for step in steps {
+    mixed.push(step)
+    if step is :make(_) { made += 1 }
+    if rng.below(3) == 0 { mixed.push(:name(rng.below(made), "x".repeat(rng.below(4)))) }
+    if rng.below(10) == 0 { mixed.push(:account) }
+  }
+
+  mixed + [Step.account]
+}
+
+test "names and accounts change nothing that a program gives, and each account is true" (
+  seed: u32,
+) {
+  program = random_program(seed)
+  (expected, size) = run_plain(program)
+  (_, computations) = run<Int>(program[..size].filter(step => step is not :collect), :manual)
+  steps = with_accounts(program[..size], seed)
+  for pace in paces {
+    expect run<Int>(steps, pace) == (expected, computations)
+    expect run<Title>(steps, pace, performs_selections: false) == (expected, computations)
   }
 }
 
