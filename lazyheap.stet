@@ -395,9 +395,14 @@ fn next_limit(pace: Pace, live_cells: Size, root_count: Size) -> Int {
 }
 
 // This may collect, so any address that the caller has is stale afterward.
-fn LazyHeap.hold(edit self, address: Address, take name: Name? = none) -> Lazy {
+inline fn LazyHeap.hold(edit self, address: Address, take name: Name? = none) -> Lazy {
+  value = @hold_unnamed(address)
+  if name is not none { @roots.set_name(value.root, name) }
+  value
+}
+
+fn LazyHeap.hold_unnamed(edit self, address: Address) -> Lazy {
   root = @roots.add(address)
-  if name is not none { @roots.set_name(root, name) }
   if @cells.size >= @limit { @collect() }
   Lazy { root }
 }
