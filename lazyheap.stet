@@ -185,6 +185,10 @@ pub fn LazyHeap.release(edit self, take value: Lazy) { _ = @give_up(value) }
 // Gives a handle the name that the account lists it under. Empty text means no name. A handle
 // that a call makes from others takes the name of the first of them that has one.
 pub fn LazyHeap.set_name(edit self, value: Lazy, name: Str) {
+  // Only the table of handles changes, and each handle still has the same value.
+  claim identical(self, LazyHeap { ..old self, roots: @roots })
+  claim every id: RootId { @roots.held(id) == (old self).roots.held(id) }
+
   @roots.set_name(value.root, if name.is_empty() { none } else { Frozen.of(Text(name)) })
 }
 
@@ -376,6 +380,19 @@ pub fn LazyHeap.report(self) -> Report {
 
 // Collects, and then says which handles keep the live cells alive.
 pub fn LazyHeap.account(edit self) -> Account {
+  // All that it does to the heap is one collection.
+  claim LazyHeap.step never called
+  claim @totals.computations == old @totals.computations
+  claim @totals.collections == old @totals.collections + 1
+  claim any move: Move<Item> { @is_copy_of(old self, move) }
+  claim every id: RootId {
+    every count: Size {
+      identical(@ready_items(id, count), (old self).ready_items(id, count))
+    }
+  }
+
+  claim result.lines.sum(line => line.cells_alone) + result.shared_cells == @totals.live_cells
+
   @collect()
   handles = List.filled_by(@roots.count(), position => {
     NamedHandle { address: @roots.addresses[position], name: @roots.name_at(position) }

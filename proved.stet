@@ -1,6 +1,6 @@
 // Laws that are stated from a program's side of the heap.
 
-import ./lazyheap { Lazy, LazyHeap }
+import ./lazyheap { Account, Lazy, LazyHeap }
 
 fn own_change(item: Int) -> Int { item }
 fn own_check(_item: Int) -> Bool { true }
@@ -20,4 +20,14 @@ pub fn collect(edit heap: LazyHeap<Int>, take list: Lazy) -> Lazy {
   postponed = postpone_each_kind(edit heap, list)
   heap.collect()
   postponed
+}
+
+// Nor does naming a handle, or taking an account.
+pub fn name_and_account(edit heap: LazyHeap<Int>, take list: Lazy, name: Str) -> Account {
+  claim own_change never called
+  claim own_check never called
+  claim own_build never called
+
+  heap.set_name(postpone_each_kind(edit heap, list), name)
+  heap.account()
 }

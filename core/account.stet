@@ -61,6 +61,8 @@ pub data NamedHandle { address: Address, name: Str }
 
 // The cells are those that a collection has just kept.
 pub fn account_of<Item: Owned>(cells: [Cell<Item>], handles: [NamedHandle]) -> Account {
+  claim result.lines.sum(line => line.cells_alone) + result.shared_cells == cells.size
+
   var account = Account {}, holds = List<Hold>(), line_numbers = Map<Str, u32>()
   for handle in handles {
     line = line_numbers.get_or_insert(handle.name, u32(account.lines.size))

@@ -11,6 +11,8 @@ pub type Keeper = nobody | only(u32) | several
 // Returns each cell's keeper. All the lines are traced together, and a cell is only visited when
 // its keeper changes. That happens at most twice, however many lines there are.
 pub fn find_keepers<Item: Owned>(cells: [Cell<Item>], holds: [Hold]) -> List<Keeper> {
+  claim result.size == cells.size
+
   var keepers = List.filled(cells.size, Keeper.nobody), pending = List<Address>()
   for hold in holds {
     add_keeper(edit keepers, edit pending, hold.address, :only(hold.line))

@@ -29,6 +29,8 @@ pub type Roots {
   claim every position, slot in @slots { slot < @positions.size and @positions[slot] == position }
   claim every slot, position in @positions { position < @slots.size and @slots[position] == slot }
   claim @serials.size == @addresses.size and every serial in @serials { serial < @next_serial }
+  // A name is never kept for a root that has gone.
+  claim every id: RootId { @held(id) is not none or not @names.has(id) }
   // A root that has been removed never comes back, so its handle can't read some other value.
   claim every pub method {
     every id: RootId {
@@ -116,6 +118,13 @@ pub fn Roots.name_at(self, position: Size) -> Str {
 }
 
 pub fn Roots.set_name(edit self, id: RootId, take name: Name?) {
+  claim @addresses == old @addresses
+    and every other: RootId { @held(other) == (old self).held(other) }
+  claim identical(@name_of(id), old name)
+  claim every other: RootId {
+    other == id or identical(@name_of(other), (old self).name_of(other))
+  }
+
   _ = @position_of(id)
   match take name {
     some(text) => @names[id] = text
@@ -129,7 +138,10 @@ pub inline fn Roots.remove(edit self, id: RootId) -> Address {
 
   position = @position_of(id)
   if not @names.is_empty() { @names.swap_remove(id) }
-  if position < @addresses.size - 1 { @swap_slots(position, @addresses.size - 1) }
+  if position < @addresses.size - 1 {
+    swap_slots(edit @slots, edit @positions, position, @addresses.size - 1)
+  }
+
   address = @addresses.swap_remove(position)
   _ = @serials.swap_remove(position)
   @drop_vacant_end()
@@ -181,9 +193,9 @@ inline fn Roots.position_of(self, id: RootId) -> u32 {
   panic("the handle has been released, or belongs to another heap")
 }
 
-inline fn Roots.swap_slots(edit self, one: Size, other: Size) {
-  @positions.swap(@slots[one], @slots[other])
-  @slots.swap(one, other)
+inline fn swap_slots(edit slots: [u32], edit positions: [u32], one: Size, other: Size) {
+  positions.swap(slots[one], slots[other])
+  slots.swap(one, other)
 }
 
 // A handle can't be given another slot, so only the vacant ones after the last held one can go.
@@ -194,7 +206,7 @@ inline fn Roots.drop_vacant_end(edit self) {
   while @slots.size > min_slots {
     last = @slots.size - 1
     if @positions[last] < @addresses.size { return }
-    @swap_slots(@positions[last], last)
+    swap_slots(edit @slots, edit @positions, @positions[last], last)
     _ = @slots.pop()
     _ = @positions.pop()
   }
