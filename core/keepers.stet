@@ -1,6 +1,9 @@
 // Finds out whose handles keep each cell alive.
 
 import ./cells { Address, Cell, parts_of }
+import ./meaning { Steps, reaches, reaches_by, reaches_child, reaches_in, refers_to }
+
+part proofs/keepers
 
 // A handle's address, and the number of the account's line that it belongs to.
 pub data Hold { address: Address, line: u32 }
@@ -11,18 +14,62 @@ pub type Keeper = nobody | only(u32) | several
 // Returns each cell's keeper. All the lines are traced together, and a cell is only visited when
 // its keeper changes. That happens at most twice, however many lines there are.
 pub fn find_keepers<Item: Owned>(cells: [Cell<Item>], holds: [Hold]) -> List<Keeper> {
+  claim terminates
   claim result.size == cells.size
+  claim every at, keeper in result { is_justified(cells, holds, at, keeper) }
+  claim every hold in holds {
+    every at, keeper in result {
+      if reaches(cells, hold.address, at) { covers(keeper, :only(hold.line)) }
+    }
+  }
 
   var keepers = List.filled(cells.size, Keeper.nobody), pending = List<Address>()
-  for hold in holds {
+  for done, hold in holds {
+    invariant every at, keeper in keepers { is_justified(cells, holds, at, keeper) }
+    invariant every at, keeper in keepers {
+      keeper is :nobody or any p in pending { p == at }
+    }
+
+    invariant covers_holds(keepers, holds[..done])
+    invariant every p in pending { p < keepers.size and keepers[p] is not :nobody }
+
+    proof reaches_by(cells, hold.address, hold.address, Steps { count: 0 })
     add_keeper(edit keepers, edit pending, hold.address, :only(hold.line))
   }
 
   while pending.pop() is some(at) {
+    invariant every other, keeper in keepers { is_justified(cells, holds, other, keeper) }
+    invariant every parent in 0..cells.size {
+      is_passed_on(cells, keepers, parent) or any p in pending { p == parent }
+    }
+
+    invariant covers_holds(keepers, holds)
+    invariant every p in pending { p < keepers.size and keepers[p] is not :nobody }
+    decreases pending.size + 2 * keepers.sum(keeper => changes_left(keeper))
+
     (first, second) = parts_of(cells[at])
+    prove every child: Int {
+      refers_to(cells[at], child)
+        == ((first is some(a) and a == child) or (second is some(b) and b == child))
+    }
+
     keeper = keepers[at]
+    prove keeper is not :nobody
+    proof if first is some(child) { justifies_child(cells, holds, at, child, keeper) }
+    proof if second is some(child) { justifies_child(cells, holds, at, child, keeper) }
     if first is some(child) { add_keeper(edit keepers, edit pending, child, keeper) }
+    prove every other, found in keepers { is_justified(cells, holds, other, found) }
     if second is some(child) { add_keeper(edit keepers, edit pending, child, keeper) }
+  }
+
+  prove every hold in holds {
+    every at, keeper in keepers {
+      every steps: Steps {
+        if reaches_in(cells, hold.address, at, steps.count) { covers(keeper, :only(hold.line)) }
+      }
+    }
+  } by {
+    covers_paths(cells, keepers, hold.address, steps.count)
   }
 
   keepers

@@ -165,3 +165,18 @@ pub spec fn has_input(work: Work, address: Int) -> Bool {
 pub spec fn has_parent<Item: Owned>(cells: [Cell<Item>], at: Int) -> Bool {
   any parent, cell in cells { parent < at and refers_to(cell, at) }
 }
+
+// There's a path of references, perhaps an empty one, from one cell to another.
+pub spec fn reaches<Item: Owned>(cells: [Cell<Item>], start: Int, end: Int) -> Bool {
+  any steps: Steps { reaches_in(cells, start, end, steps.count) }
+}
+
+// A number of steps, which has no limit as an Int's 64 bits do.
+pub spec data Steps { count: Int }
+
+pub spec fn reaches_in<Item: Owned>(cells: [Cell<Item>], start: Int, end: Int, steps: Int) -> Bool {
+  if steps <= 0 { return start == end }
+  any parent, cell in cells {
+    refers_to(cell, end) and reaches_in(cells, start, parent, steps - 1)
+  }
+}
