@@ -5,7 +5,7 @@ pub module
 
 part evaluate, lists
 
-import ./core/account { NamedHandle, account_of }
+import ./core/account { NamedHandle, account_of, count_alone, has_each_name_once }
 import ./core/backlogs
 import ./core/cells { Address, Cell, Side, Work, allocate, is_direct, is_mark }
 import ./core/collector { Collection }
@@ -392,13 +392,24 @@ pub fn LazyHeap.account(edit self) -> Account {
   }
 
   claim result.lines.sum(line => line.cells_alone) + result.shared_cells == @totals.live_cells
+  claim has_each_name_once(result.lines, @named_handles())
+  claim every line in result.lines {
+    line.cells_alone == count_alone(@cells, @named_handles(), line.name, @cells.size)
+  }
 
   @collect()
-  handles = List.filled_by(@roots.count(), position => {
+  account_of(@cells, @named_handles())
+}
+
+fn LazyHeap.named_handles(self) -> List<NamedHandle> {
+  claim result.size == @roots.addresses.size
+  claim every position, handle in result {
+    handle.address == @roots.addresses[position] and handle.name == @roots.name_at(position)
+  }
+
+  List.filled_by(@roots.count(), position => {
     NamedHandle { address: @roots.addresses[position], name: @roots.name_at(position) }
   })
-
-  account_of(@cells, handles)
 }
 
 // The automatic pace allows twice as much allocation as the last collection had work, so collecting

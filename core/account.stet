@@ -3,7 +3,10 @@
 
 import ./backlogs { Backlog, Backlogs, longer_of }
 import ./cells { Address, Cell }
-import ./keepers { Hold, find_keepers }
+import ./keepers { Hold, Keeper, are_keepers, find_keepers }
+import ./meaning { reaches }
+
+part proofs/account
 
 pub data Account {
   // Those that keep more cells alone come first, and ties go by name.
@@ -62,16 +65,31 @@ pub data NamedHandle { address: Address, name: Str }
 // The cells are those that a collection has just kept.
 pub fn account_of<Item: Owned>(cells: [Cell<Item>], handles: [NamedHandle]) -> Account {
   claim result.lines.sum(line => line.cells_alone) + result.shared_cells == cells.size
-
-  var account = Account {}, holds = List<Hold>(), line_numbers = Map<Str, u32>()
-  for handle in handles {
-    line = line_numbers.get_or_insert(handle.name, u32(account.lines.size))
-    if line == account.lines.size { account.lines.push(AccountLine { name: handle.name }) }
-    account.lines[line].handles += 1
-    holds.push(Hold { address: handle.address, line })
+  claim has_each_name_once(result.lines, handles)
+  claim every line in result.lines {
+    line.cells_alone == count_alone(cells, handles, line.name, cells.size)
   }
 
-  for at, keeper in find_keepers(cells, holds) {
+  (lines, holds) = group_by_name(handles)
+  var account = Account { lines }
+  keepers = find_keepers(cells, holds)
+  prove every number, line in account.lines {
+    every at, keeper in keepers {
+      (keeper is :only(only) and only == number) == is_kept_alone(cells, handles, line.name, at)
+    }
+  } by {
+    keeps_alone_if_only(cells, handles, account.lines, holds, keepers, number, at)
+  }
+
+  spec named = account.lines
+
+  for at, keeper in keepers {
+    invariant account.lines.size == named.size
+    invariant every number, line in account.lines {
+      line.name == named[number].name
+        and line.cells_alone == count_alone(cells, handles, line.name, at)
+    }
+
     items = if cells[at] is :item(_) { 1 } else { 0 }
     match keeper {
       :only(line) => {
@@ -96,4 +114,57 @@ pub fn account_of<Item: Owned>(cells: [Cell<Item>], handles: [NamedHandle]) -> A
   // Text is ordered by its UTF-8 bytes, which is the order of its code points.
   account.lines.sort_by(line => (-line.cells_alone, line.name[..]))
   account
+}
+
+// Returns a line for each name, with just its handles counted, and says which line has each handle.
+fn group_by_name(handles: [NamedHandle]) -> (List<AccountLine>, List<Hold>) {
+  claim is_grouping(handles, result.0, result.1)
+  claim every line in result.0 { line.cells_alone == 0 }
+
+  var lines = List<AccountLine>(), holds = List<Hold>(), numbers = Map<Str, u32>()
+  for done, handle in handles {
+    invariant is_grouping(handles[..done], lines, holds)
+    invariant every line in lines { line.cells_alone == 0 }
+    invariant every name, number in numbers { number < lines.size and lines[number].name == name }
+    invariant every number, line in lines {
+      numbers.get(line.name) is some(found) and found == number
+    }
+
+    line = numbers.get_or_insert(handle.name, u32(lines.size))
+    if line == lines.size { lines.push(AccountLine { name: handle.name }) }
+    lines[line].handles += 1
+    holds.push(Hold { address: handle.address, line })
+  }
+
+  (lines, holds)
+}
+
+pub spec fn has_each_name_once(lines: [AccountLine], handles: [NamedHandle]) -> Bool {
+  every handle in handles { lines.count(line => line.name == handle.name) == 1 }
+}
+
+// A handle with this name reaches the cell, and no other handle does. So it's alive now, and can't
+// be reached once those handles have been released.
+pub spec fn is_kept_alone<Item: Owned>(
+  cells: [Cell<Item>],
+  handles: [NamedHandle],
+  name: Str,
+  at: Int,
+) -> Bool {
+  any handle in handles { handle.name == name and reaches(cells, handle.address, at) }
+    and every handle in handles {
+      handle.name == name or not reaches(cells, handle.address, at)
+    }
+}
+
+// How many of the first cells a name keeps alone.
+pub spec fn count_alone<Item: Owned>(
+  cells: [Cell<Item>],
+  handles: [NamedHandle],
+  name: Str,
+  end: Int,
+) -> Int {
+  if end <= 0 { return 0 }
+  count_alone(cells, handles, name, end - 1)
+    + if is_kept_alone(cells, handles, name, end - 1) { 1 } else { 0 }
 }

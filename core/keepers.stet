@@ -11,17 +11,24 @@ pub data Hold { address: Address, line: u32 }
 // Whose handles reach a cell: nobody's, one line's, or those of two or more lines.
 pub type Keeper = nobody | only(u32) | several
 
+// Each cell's keeper has no line that doesn't reach the cell, and every line that does.
+pub spec fn are_keepers<Item: Owned>(
+  cells: [Cell<Item>],
+  holds: [Hold],
+  keepers: [Keeper],
+) -> Bool {
+  keepers.size == cells.size and every at, keeper in keepers {
+    is_justified(cells, holds, at, keeper) and every hold in holds {
+      if reaches(cells, hold.address, at) { covers(keeper, :only(hold.line)) }
+    }
+  }
+}
+
 // Returns each cell's keeper. All the lines are traced together, and a cell is only visited when
 // its keeper changes. That happens at most twice, however many lines there are.
 pub fn find_keepers<Item: Owned>(cells: [Cell<Item>], holds: [Hold]) -> List<Keeper> {
   claim terminates
-  claim result.size == cells.size
-  claim every at, keeper in result { is_justified(cells, holds, at, keeper) }
-  claim every hold in holds {
-    every at, keeper in result {
-      if reaches(cells, hold.address, at) { covers(keeper, :only(hold.line)) }
-    }
-  }
+  claim are_keepers(cells, holds, result)
 
   var keepers = List.filled(cells.size, Keeper.nobody), pending = List<Address>()
   for done, hold in holds {
