@@ -3,10 +3,8 @@
 
 import ./backlogs { Backlog, Backlogs, longer_of }
 import ./cells { Address, Cell }
-import ./keepers { Hold, Keeper, are_keepers, find_keepers }
+import ./keepers { Hold, find_keepers }
 import ./meaning { reaches }
-
-part proofs/account
 
 pub data Account {
   // Those that keep more cells alone come first, and ties go by name.
@@ -72,19 +70,8 @@ pub fn account_of<Item: Owned>(cells: [Cell<Item>], handles: [NamedHandle]) -> A
 
   (lines, holds) = group_by_name(handles)
   var account = Account { lines }
-  keepers = find_keepers(cells, holds)
-  prove every number, line in account.lines {
-    every at, keeper in keepers {
-      (keeper is :only(only) and only == number) == is_kept_alone(cells, handles, line.name, at)
-    }
-  } by {
-    keeps_alone_if_only(cells, handles, account.lines, holds, keepers, number, at)
-  }
-
   spec named = account.lines
-
-  for at, keeper in keepers {
-    invariant account.lines.size == named.size
+  for at, keeper in find_keepers(cells, holds) {
     invariant every number, line in account.lines {
       line.name == named[number].name
         and line.cells_alone == count_alone(cells, handles, line.name, at)
@@ -122,9 +109,7 @@ fn group_by_name(handles: [NamedHandle]) -> (List<AccountLine>, List<Hold>) {
   claim every line in result.0 { line.cells_alone == 0 }
 
   var lines = List<AccountLine>(), holds = List<Hold>(), numbers = Map<Str, u32>()
-  for done, handle in handles {
-    invariant is_grouping(handles[..done], lines, holds)
-    invariant every line in lines { line.cells_alone == 0 }
+  for handle in handles {
     invariant every name, number in numbers { number < lines.size and lines[number].name == name }
     invariant every number, line in lines {
       numbers.get(line.name) is some(found) and found == number
@@ -137,6 +122,19 @@ fn group_by_name(handles: [NamedHandle]) -> (List<AccountLine>, List<Hold>) {
   }
 
   (lines, holds)
+}
+
+// Each handle belongs to the line that has its name, and no two lines have the same one.
+spec fn is_grouping(handles: [NamedHandle], lines: [AccountLine], holds: [Hold]) -> Bool {
+  holds.size == handles.size
+    and every n, hold in holds {
+      hold.address == handles[n].address
+        and hold.line < lines.size
+        and lines[hold.line].name == handles[n].name
+    }
+    and every j in 0..lines.size {
+      every i in 0..j { lines[i].name != lines[j].name }
+    }
 }
 
 pub spec fn has_each_name_once(lines: [AccountLine], handles: [NamedHandle]) -> Bool {

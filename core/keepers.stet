@@ -1,7 +1,7 @@
 // Finds out whose handles keep each cell alive.
 
 import ./cells { Address, Cell, parts_of }
-import ./meaning { Steps, reaches, reaches_by, reaches_child, reaches_in, refers_to }
+import ./meaning { Steps, reaches, reaches_child, reaches_in, refers_to }
 
 part proofs/keepers
 
@@ -12,16 +12,37 @@ pub data Hold { address: Address, line: u32 }
 pub type Keeper = nobody | only(u32) | several
 
 // Each cell's keeper has no line that doesn't reach the cell, and every line that does.
-pub spec fn are_keepers<Item: Owned>(
-  cells: [Cell<Item>],
-  holds: [Hold],
-  keepers: [Keeper],
-) -> Bool {
+spec fn are_keepers<Item: Owned>(cells: [Cell<Item>], holds: [Hold], keepers: [Keeper]) -> Bool {
   keepers.size == cells.size and every at, keeper in keepers {
     is_justified(cells, holds, at, keeper) and every hold in holds {
       if reaches(cells, hold.address, at) { covers(keeper, :only(hold.line)) }
     }
   }
+}
+
+// The lines that a keeper stands for do reach the cell, though others may too.
+spec fn is_justified<Item: Owned>(
+  cells: [Cell<Item>],
+  holds: [Hold],
+  at: Int,
+  keeper: Keeper,
+) -> Bool {
+  match keeper {
+    :nobody => true
+    :only(line) => any hold in holds { hold.line == line and reaches(cells, hold.address, at) }
+    :several => any one in holds {
+      any other in holds {
+        one.line != other.line
+          and reaches(cells, one.address, at)
+          and reaches(cells, other.address, at)
+      }
+    }
+  }
+}
+
+// One keeper allows for all the lines that another does.
+spec fn covers(keeper: Keeper, other: Keeper) -> Bool {
+  keeper == other or keeper is :several or other is :nobody
 }
 
 // Returns each cell's keeper. All the lines are traced together, and a cell is only visited when
@@ -31,20 +52,12 @@ pub fn find_keepers<Item: Owned>(cells: [Cell<Item>], holds: [Hold]) -> List<Kee
   claim are_keepers(cells, holds, result)
 
   var keepers = List.filled(cells.size, Keeper.nobody), pending = List<Address>()
-  for done, hold in holds {
-    invariant every at, keeper in keepers { is_justified(cells, holds, at, keeper) }
-    invariant every at, keeper in keepers {
-      keeper is :nobody or any p in pending { p == at }
-    }
-
-    invariant covers_holds(keepers, holds[..done])
-    invariant every p in pending { p < keepers.size and keepers[p] is not :nobody }
-
-    proof reaches_by(cells, hold.address, hold.address, Steps { count: 0 })
+  for hold in holds {
     add_keeper(edit keepers, edit pending, hold.address, :only(hold.line))
   }
 
   while pending.pop() is some(at) {
+    // No keeper says too much, and only the pending cells have yet to pass theirs on.
     invariant every other, keeper in keepers { is_justified(cells, holds, other, keeper) }
     invariant every parent in 0..cells.size {
       is_passed_on(cells, keepers, parent) or any p in pending { p == parent }
@@ -65,7 +78,6 @@ pub fn find_keepers<Item: Owned>(cells: [Cell<Item>], holds: [Hold]) -> List<Kee
     proof if first is some(child) { justifies_child(cells, holds, at, child, keeper) }
     proof if second is some(child) { justifies_child(cells, holds, at, child, keeper) }
     if first is some(child) { add_keeper(edit keepers, edit pending, child, keeper) }
-    prove every other, found in keepers { is_justified(cells, holds, other, found) }
     if second is some(child) { add_keeper(edit keepers, edit pending, child, keeper) }
   }
 

@@ -2,31 +2,6 @@
 
 part of keepers
 
-// What's known of a cell so far is true, though more lines may yet turn out to reach it.
-spec fn is_justified<Item: Owned>(
-  cells: [Cell<Item>],
-  holds: [Hold],
-  at: Int,
-  keeper: Keeper,
-) -> Bool {
-  match keeper {
-    :nobody => true
-    :only(line) => any hold in holds { hold.line == line and reaches(cells, hold.address, at) }
-    :several => any one in holds {
-      any other in holds {
-        one.line != other.line
-          and reaches(cells, one.address, at)
-          and reaches(cells, other.address, at)
-      }
-    }
-  }
-}
-
-// One keeper allows for all the lines that another does.
-spec fn covers(keeper: Keeper, other: Keeper) -> Bool {
-  keeper == other or keeper is :several or other is :nobody
-}
-
 spec fn covers_holds(keepers: [Keeper], holds: [Hold]) -> Bool {
   every hold in holds {
     hold.address < keepers.size and covers(keepers[hold.address], :only(hold.line))

@@ -200,7 +200,7 @@ pub proof fn same_items<Item: Owned>(
   }
 }
 
-pub proof fn reaches_by<Item: Owned>(cells: [Cell<Item>], start: Int, end: Int, steps: Steps) {
+proof fn reaches_by<Item: Owned>(cells: [Cell<Item>], start: Int, end: Int, steps: Steps) {
   require reaches_in(cells, start, end, steps.count)
   claim reaches(cells, start, end)
 }
