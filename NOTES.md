@@ -49,9 +49,9 @@ Names:
 - A handle's name is any text, and can be changed. Empty text means no name. Several handles may have
   the same name, and renaming one leaves the others alone.
 - The name stays with the handle as it's played, and if it's dropped.
-- A handle that a call makes from others takes the name of the first of them that has one. That
-  includes a shared handle, both halves of a pair, and an entry read from a list of lists. A postponed
-  function's argument arrives with no name, and `define` makes no handle, so it passes no name on.
+- A shared handle, both halves of a pair and an entry read from a list of lists take their names as any
+  other new handle does, from the first of the call's handles that has one. A postponed function's
+  argument arrives with no name, and `define` makes no handle, so it passes no name on.
 - Names take no cells, and one that no handle has any more gives its memory back.
 - A program that names nothing and asks for no account isn't slowed by either.
 
@@ -71,6 +71,7 @@ The account:
   reaches no computed entry has none.
 - What holds a backlog is whatever refers to its first entry, of the things that the line has or
   reaches: "handle", "pair", "list" for an entry in a list of lists, or a waiting operation, by the name
-  that the program called. In a tie, "handle" wins, and then the first word in alphabetical order. The
-  same goes for a tie between two backlogs, and any entry of a loop can be its first.
+  that the program called, such as "cycle" or "halves". In a tie, "handle" wins, and then the first word
+  in alphabetical order. The same goes for a tie between two backlogs, and any entry of a loop can be
+  its first.
 - Many names don't multiply the time that it takes, and no depth or loop in the heap stops it.
