@@ -188,6 +188,9 @@ pub fn LazyHeap.set_name(edit self, value: Lazy, name: Str) {
   // Only the table of handles changes, and each handle still has the same value.
   claim identical(self, LazyHeap { ..old self, roots: @roots })
   claim every id: RootId { @roots.held(id) == (old self).roots.held(id) }
+  claim every id: RootId {
+    id == value.root or identical(@roots.name_of(id), (old self).roots.name_of(id))
+  }
 
   @roots.set_name(value.root, if name.is_empty() { none } else { Frozen.of(Text(name)) })
 }
