@@ -17,6 +17,8 @@ None.
    releasing all of one line's handles frees exactly the cells that it kept alone.
 8. Naming handles and asking for an account run none of my postponed work, and change nothing that a
    playlist gives.
+9. The tracks that a look shows me are exactly the ones that the handle plays next, in the same order.
+10. Looking calls none of my functions, and adds nothing to the report's computations.
 
 ## Other rules
 - Whoever asks for a loop of selections gets the failure `:depends_on_itself`, whether or not a
@@ -75,3 +77,16 @@ The account:
   in alphabetical order. The same goes for a tie between two backlogs, and any entry of a loop can be
   its first.
 - Many names don't multiply the time that it takes, and no depth or loop in the heap stops it.
+
+A look at what's coming up:
+- It shows at most the count that's asked for, starting with the track that would be played next. A
+  count of 0 or less shows none. A list that loops repeats up to the count, so that has to fit in memory.
+- It stops at the list's end, before the first entry or track that would need computing, and wherever
+  playing would fail, as in a loop of selections. It never fails, and never skips ahead. A handle that
+  has been released still panics, as it does in any call.
+- A selection whose pair is computed needs no computing, so a look goes past it. It shows the same
+  whenever collections happen, and with selections turned off.
+- It performs those selections as a read would, so they aren't in the report's `selections_performed`.
+- It leaves the handle where it is, makes no handle, cell or collection, and keeps nothing alive. It
+  works inside a postponed function, where it stops at the work that's running.
+- Its time doesn't depend on the rest of the heap.
