@@ -3,7 +3,7 @@
 
 pub module
 
-part evaluate, lists
+part evaluate, lists, look
 
 import ./core/account { NamedHandle, account_of, count_alone, has_each_name_once }
 import ./core/backlogs

@@ -1,8 +1,5 @@
 import lazyheap { Account, AccountLine, Backlog, Lazy, LazyHeap }
-import ./helpers { held_by, is_multiple, live_cells, named, paces, play, plus }
-
-// The endless list 1, 2, 3, and so on.
-fn rotation(edit heap: LazyHeap<Int>) -> Lazy { heap.iterate(1, plus(_, 1)) }
+import ./helpers { held_by, is_multiple, live_cells, named, paces, play, plus, rotation }
 
 fn line(name: Str, cells: Int, items: Int, backlog: Backlog? = none) -> AccountLine {
   AccountLine { name, handles: 1, cells_alone: cells, items_alone: items, backlog }

@@ -28,6 +28,9 @@ pub fn is_multiple(n: Int, factor: Int) -> Bool { n % factor == 0 }
 // The endless list 0, 1, 2, and so on.
 pub fn naturals(edit heap: LazyHeap<Int>) -> Lazy { heap.iterate(0, plus(_, 1)) }
 
+// The endless list 1, 2, 3, and so on.
+pub fn rotation(edit heap: LazyHeap<Int>) -> Lazy { heap.iterate(1, plus(_, 1)) }
+
 pub fn named(edit heap: LazyHeap<Int>, name: Str, take value: Lazy) -> Lazy {
   heap.set_name(value, name)
   value

@@ -82,6 +82,16 @@ test "a long loop needs no deep recursion" {
   expect heap.get(looped) fails :depends_on_itself
 }
 
+test "a look stops at a loop of selections, however long, and reading it still fails" {
+  var heap = LazyHeap<Int>.new(:manual)
+  looped = selection_loop(edit heap, each(Link.all), each(0, 1, 2, 3, 200_000))
+  var list = heap.cons(heap.item(7), looped)
+  if each(false, true) { heap.collect() }
+  for _ in 0..2 { expect heap.coming_up(list, 10) == [7] }
+  expect heap.next(edit list) == 7
+  expect heap.next(edit list) fails :depends_on_itself
+}
+
 test "a selection that has been computed leaves nothing behind" {
   var heap = LazyHeap<Int>.new(:manual)
   selection = heap.first(heap.pair(heap.item(1), heap.list([2, 3])))
