@@ -53,6 +53,7 @@ type Make =
 
 // `define` defines the newest value that's still undefined, and `forget` puts an empty list in a
 // value's place. `skip` passes a list's first item without computing it, and `peek` then gets it.
+// `look_and_play` checks a look against the play that follows it.
 type Step =
   | make(Make)
   | define(Int)
@@ -63,6 +64,8 @@ type Step =
   | collect
   | name(Int, Text)
   | account
+  | look(Int)
+  | look_and_play(Int)
 
 fn random_program(seed: Int) -> List<Step> {
   var rng = random.new(seed), steps: List<Step> = [:make(:naturals), :make(:split_at(0, 3))]
@@ -118,8 +121,8 @@ fn run_plain(steps: [Step]) -> (List<Text>, Int) {
       }
       :define(a) => if undefined.pop() is some(at) { plain.nodes[at] = :same_as(values[a]) }
       :forget(a) => values[a] = plain.add(:empty)
-      :collect | :name(_, _) | :account => {}
-      :play(a) | :skip(a) | :peek(a) => {
+      :collect | :name(_, _) | :account | :look(_) => {}
+      :play(a) | :look_and_play(a) | :skip(a) | :peek(a) => {
         outcome = read_plain(edit plain, edit values[a], step) catch stuck { stuck.reason }
         if outcome == "too_long" { return (heard, done) }
         heard.push(outcome)
@@ -131,7 +134,7 @@ fn run_plain(steps: [Step]) -> (List<Text>, Int) {
 }
 
 fn read_plain(edit plain: Plain, edit list: Int, step: Step) -> Text {
-  if step is :play(_) {
+  if step is :play(_) | :look_and_play(_) {
     (item, rest) = plain.next(list) else return "end"
     list = rest
     return "{item}"
@@ -197,6 +200,8 @@ fn run<Item: Owned + Copy + Numbered>(
       }
       :name(a, name) => heap.set_name(values[a], name)
       :account => _ = checked_account(edit heap)
+      :look(a) => check_look(edit heap, values[a])
+      :look_and_play(a) => heard.push(look_and_play(edit heap, edit values[a]))
       :play(a) | :skip(a) | :peek(a) => {
         heard.push(read_value(edit heap, edit values[a], step) catch problem { Text(problem.name) })
       }
@@ -233,6 +238,37 @@ fn release_line_by_line<Item: Owned + Copy>(edit heap: LazyHeap<Item>, edit valu
     heap.collect()
     expect heap.report().live_cells == live_cells - line.cells_alone
   }
+}
+
+// Checks that what a look shows is then played with no computing, and that it shows all that a look
+// at one item at a time does.
+fn check_look<Item: Owned + Copy + Numbered>(edit heap: LazyHeap<Item>, list: Lazy) {
+  before = heap.report()
+  shown = heap.coming_up(list, 8)
+  expect heap.report() == before and shown.size <= 8
+
+  var rest = heap.share(list)
+  for item in shown { expect heap.next(edit rest)?.number() == item.number() }
+  expect heap.report().computations == before.computations
+  expect shown.size == 8 or heap.coming_up(rest, 1).is_empty()
+  heap.release(rest)
+}
+
+// Plays one item, and checks that a look showed it just if playing it needed no computing.
+fn look_and_play<Item: Owned + Copy + Numbered>(
+  edit heap: LazyHeap<Item>,
+  edit list: Lazy,
+) -> Text {
+  shown = heap.coming_up(list, 1).map(item => item.number())
+  before = heap.report().computations
+  outcome = read_value(edit heap, edit list, :play(0)) catch problem { Text(problem.name) }
+  if outcome.to_int() is some(number) and heap.report().computations == before {
+    expect shown == [number]
+  } else {
+    expect shown == []
+  }
+
+  outcome
 }
 
 fn read_value<Item: Owned + Copy + Numbered>(
@@ -383,6 +419,30 @@ test "names and accounts change nothing that a program gives, and each account i
   }
 }
 
+// Puts looks between a program's steps, and before some of its plays.
+fn with_looks(steps: [Step], seed: Int) -> List<Step> {
+  var rng = random.new(seed), mixed = List<Step>(), made = 0
+  for step in steps {
+    mixed.push(if step is :play(a) and rng.below(2) == 0 { :look_and_play(a) } else { step })
+    if step is :make(_) { made += 1 }
+    if rng.below(2) == 0 { mixed.push(:look(rng.below(made))) }
+  }
+
+  mixed
+}
+
+test "a look shows just what can be played with no computing, and changes nothing" (seed: u32) {
+  program = random_program(seed)
+  (expected, size) = run_plain(program)
+  (_, computations) = run<Int>(program[..size].filter(step => step is not :collect), :manual)
+  steps = with_looks(program[..size], seed)
+  expect run<Int>(steps.filter(step => step is not :collect), :manual) == (expected, computations)
+  for pace in paces {
+    expect run<Int>(steps, pace) == (expected, computations)
+    expect run<Title>(steps, pace, performs_selections: false) == (expected, computations)
+  }
+}
+
 test "the random programs give many items, and meet every kind of failure" {
   heard = List.filled_by(100, seed => run_plain(random_program(seed)).0).flat_map(each => each)
   expect heard.count(text => text.to_int() is not none) > heard.size / 4
@@ -418,6 +478,9 @@ test "any three values that are defined by each other can be read, loops and all
       (expected, size) = run_plain(steps)
       expect size == steps.size
       expect run<Int>(steps, :manual).0 == expected and run<Int>(steps, :every(0)).0 == expected
+
+      looks: List<Step> = [:look(2), :look_and_play(0), :look_and_play(1), :look_and_play(2)]
+      expect run<Int>(start + middle + last + looks + [:play(0)], :manual).0 == expected
     }
   }
 }
