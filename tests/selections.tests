@@ -121,3 +121,11 @@ test "one collection performs a whole chain of selections, however long" {
   expect live_cells(edit heap) == 1 and heap.report().selections_performed == size
   expect heap.get(chain) == 7
 }
+
+test "a look passes a chain of selections of any depth" {
+  var heap = LazyHeap<Int>.new(:manual), size = 200_000
+  var chain = heap.list([1, 2])
+  for n in 0..size { chain = heap.pair(heap.item(n), chain) }
+  for _ in 0..size { chain = heap.second(chain) }
+  expect heap.coming_up(chain, 10) == [1, 2]
+}
