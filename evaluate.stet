@@ -36,6 +36,15 @@ inline fn LazyHeap.demand(edit self, address: Address, mismatch: Problem) fails 
 
 // After a failure, the work that was waiting goes back to how it was, and can be asked for again.
 fn LazyHeap.postpone_again(edit self, depth: Size) {
+  claim @cells.size == old @cells.size and @stack == (old @stack)[..depth]
+  claim every at: Address {
+    if (old @cells).get(at) is some(:running(work)) and (old @stack)[depth..].has(at) {
+      @cells[at] is :postponed(same) and same == work
+    } else {
+      identical(@cells.get(at), (old @cells).get(at))
+    }
+  }
+
   for address in @stack[depth..] {
     if @cells[address] is :running(work) { @cells[address] = :postponed(work) }
   }
@@ -259,6 +268,7 @@ inline fn LazyHeap.follow(edit self, address: Address) -> Address {
   claim terminates
   claim @cells.get(result) is not some(:finished(_))
   claim result == end_of(old @cells, address) and only_shortened(old @cells, @cells)
+  claim count_postponed(@cells) == count_postponed(old @cells)
 
   :finished(next) = @cells[address] else return address
   if @cells[next] is :finished(_) { @shorten(address) } else { next }
@@ -268,6 +278,7 @@ inline fn LazyHeap.follow(edit self, address: Address) -> Address {
 fn LazyHeap.shorten(edit self, start: Address) -> Address {
   claim @cells.get(result) is not some(:finished(_))
   claim result == end_of(old @cells, start) and only_shortened(old @cells, @cells)
+  claim count_postponed(@cells) == count_postponed(old @cells)
 
   var end = start, at = start
   while @cells[end] is :finished(next) {
@@ -297,6 +308,10 @@ spec fn LazyHeap.steps_from(self, at: Address) -> Int {
 
 spec fn placeholders_of<Item: Owned>(cells: [Cell<Item>]) -> Snapshot<Item> {
   Snapshot { cells, performs_selections: false }
+}
+
+spec fn count_postponed<Item: Owned>(cells: [Cell<Item>]) -> Int {
+  cells.count(cell => cell is :postponed(_))
 }
 
 // Where the chain of finished placeholders that starts at an address ends.

@@ -11,7 +11,7 @@ import ./core/cells { Address, Cell, Side, Work, allocate, is_direct, is_mark }
 import ./core/collector { Collection }
 import ./core/meaning {
   Move, Snapshot, functions_are_distinct, has_no_ready_selection, has_parent, one_step, same_items,
-  uses_all_functions,
+  same_ready_items, ends_are_ahead, keeps_values, uses_all_functions,
 }
 import ./core/roots { Name, RootId, Roots }
 

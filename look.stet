@@ -6,8 +6,41 @@ part of lazyheap
 // where `next` would have to compute something, or would fail. A list that loops has no end to stop
 // at, so its count has to fit in memory.
 pub fn LazyHeap.coming_up(edit self, list: Lazy, count: Int) -> List<Item> {
+  claim terminates
+  claim LazyHeap.step never called
+
+  // It shows all that's ready, and nothing else.
+  claim @roots.held(list.root) is some(start)
+    and identical(result, seen_through(old @cells).ready_items(start, count))
+
+  // The handles, the running work and the report are as they were, and so is every value.
+  claim identical(self, LazyHeap { ..old self, cells: @cells, ages: @ages })
+  claim @report() == (old self).report()
+  claim seen_through(@cells).has_same_values(seen_through(old @cells))
+
+  // No playlist loses, gains or reorders an item that's ready to be played.
+  claim every at: Address {
+    every size: Size {
+      identical(
+        seen_through(@cells).ready_items(at, size),
+        seen_through(old @cells).ready_items(at, size),
+      )
+    }
+  } by {
+    same_ready_items(seen_through(old @cells), seen_through(@cells), at, size)
+  }
+
+  spec before = seen_through(@cells)
   var items = List<Item>(), rest = @roots.get(list.root)
+  spec first = rest
   while items.size < count {
+    invariant identical(self, LazyHeap { ..old self, cells: @cells, ages: @ages })
+    invariant seen_through(@cells).has_same_values(before)
+    invariant identical(
+      items + before.ready_items(rest, count - items.size),
+      before.ready_items(first, count),
+    )
+
     entry = @reach(rest) else break
     :cons(head, tail) = @cells[entry] else break
     at = @reach(head) else break
@@ -26,28 +59,54 @@ pub fn LazyHeap.coming_up(edit self, list: Lazy, count: Int) -> List<Item> {
 // grows until the next collection, which is further off in a larger heap, and every look would have
 // to walk all of it.
 fn LazyHeap.reach(edit self, address: Address) -> Address? {
+  claim terminates
+  claim identical(self, LazyHeap { ..old self, cells: @cells, ages: @ages })
+  claim seen_through(@cells).has_same_values(seen_through(old @cells))
+  claim match seen_through(old @cells).value_at(address) {
+    some(value) => result == value
+    none => if result is some(at) { @cells.get(at) is not some(:item(_) | :cons(_, _)) }
+  }
+
+  spec before = seen_through(@cells)
   depth = @stack.size
-  var at = @follow(address)
+  var next = address
   loop {
+    invariant identical(self, LazyHeap { ..old self, cells: @cells, ages: @ages, stack: @stack })
+    invariant depth <= @stack.size and @stack[..depth] == old @stack
+    invariant before.is_shortened_to(@cells, @stack[depth..])
+    invariant before.is_trail(address, @stack[depth..], next)
+    decreases (count_postponed(@cells), @stack.size)
+
+    proof ends_are_ahead(before, @cells, @stack[depth..])
+    at = @follow(next)
+    proof one_step(before, at)
+    proof if @stack.size > depth { one_step(before, @newest()) }
+    proof ends_are_ahead(before, @cells, @stack[depth..])
     match @cells[at] {
       // A loop of selections ends when it comes back to one that's running.
       :postponed(:select(side, source)) => {
         @cells[at] = :running(:select(side, source))
         @stack.push(at)
-        at = @follow(source)
+        next = source
       }
       :pair(first, second) if @stack.size > depth => {
         selection = @newest()
         :running(:select(side, _)) = @cells[selection] else panic("a look only starts selections")
         @point(selection, side.of(first, second))
         _ = @stack.pop()
-        at = @follow(selection)
+        next = selection
       }
-      else => break
+      else => {
+        is_waiting = @stack.size > depth
+        @postpone_again(depth)
+        proof keeps_values(before, seen_through(@cells))
+        return if is_waiting { none } else { at }
+      }
     }
   }
+}
 
-  if @stack.size == depth { return at }
-  @postpone_again(depth)
-  none
+// A look goes past a selection whose pair is computed, even if collections don't.
+spec fn seen_through<Item: Owned>(cells: [Cell<Item>]) -> Snapshot<Item> {
+  Snapshot { cells, performs_selections: true }
 }

@@ -31,3 +31,12 @@ pub fn name_and_account(edit heap: LazyHeap<Int>, take list: Lazy, name: Str) ->
   heap.set_name(postpone_each_kind(edit heap, list), name)
   heap.account()
 }
+
+// Nor does a look at what's coming up.
+pub fn look(edit heap: LazyHeap<Int>, take list: Lazy, count: Int) -> List<Int> {
+  claim own_change never called
+  claim own_check never called
+  claim own_build never called
+
+  heap.coming_up(postpone_each_kind(edit heap, list), count)
+}

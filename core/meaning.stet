@@ -1,8 +1,8 @@
-// What a heap's cells mean, for the collector's claims. None of this runs.
+// What a heap's cells mean, for the claims about collecting and looking. None of this runs.
 
 import ./cells { Address, Cell, Side, Work }
 
-part proofs/meaning
+part proofs/meaning, proofs/shortcuts
 
 // A heap as it is between collections.
 pub spec data Snapshot<Item: Owned> { cells: List<Cell<Item>>, performs_selections: Bool }
@@ -42,6 +42,27 @@ pub spec fn Snapshot.ready_items(self, list: Address, count: Int) -> [Item] {
 }
 
 pub spec fn Snapshot.cell_for(self, at: Address) -> Cell<Item>? { @cells.get(try @target(at)) }
+
+// Where an address's value is, if it can be had without running any work.
+pub spec fn Snapshot.value_at(self, at: Address) -> Address? {
+  if @cell_for(at) is some(:item(_) | :empty | :cons(_, _) | :pair(_, _)) {
+    @target(at)
+  } else {
+    none
+  }
+}
+
+// Every address has the computed value that it had, or still has none. No cell has changed but
+// finished placeholders and selections.
+pub spec fn Snapshot.has_same_values(self, before: Snapshot<Item>) -> Bool {
+  @cells.size == before.cells.size
+    and every at: Address { @value_at(at) == before.value_at(at) }
+    and every at: Address {
+      identical(@cells.get(at), before.cells.get(at))
+        or (before.cells.get(at) is some(:finished(_) | :postponed(:select(_, _)))
+          and @cells.get(at) is some(:finished(_) | :failed(:depends_on_itself)))
+    }
+}
 
 // How the heap after a collection corresponds to the heap before it.
 pub spec data Move<Item: Owned> {
