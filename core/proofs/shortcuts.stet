@@ -103,7 +103,6 @@ proof fn keeps_target<Item: Owned>(
 
   one_step(before, at)
   one_step(after, at)
-  prove before.height(at) > 0
   if after.cells.get(at) is some(:finished(next)) { keeps_target(before, after, next, depth - 1) }
   if after.cells.get(at) is some(:postponed(:select(side, source))) {
     keeps_target(before, after, source, depth - 1)
@@ -127,7 +126,6 @@ proof fn gains_no_value<Item: Owned>(
 
   one_step(before, at)
   one_step(after, at)
-  prove after.height(at) > 0
   if after.cells.get(at) is some(:finished(next)) { gains_no_value(before, after, next, depth - 1) }
   if after.cells.get(at) is some(:postponed(:select(side, source)))
       and after.ready_half(side, source) is some(half) {
@@ -156,10 +154,7 @@ pub proof fn same_ready_items<Item: Owned>(
   claim identical(after.ready_items(list, count), before.ready_items(list, count))
   decreases max(count, 0)
 
-  prove after.value_at(list) == before.value_at(list)
-
   if count > 0 and before.cell_for(list) is some(:cons(head, tail)) {
-    prove after.value_at(head) == before.value_at(head)
     same_ready_items(before, after, tail, count - 1)
   }
 }
