@@ -128,3 +128,16 @@ test "a look inside a postponed function stops at the running work, and leaves i
   heap.define(definition, heap.cons(heap.item(7), tail))
   expect play_all(edit heap, first) == [7] and play_all(edit heap, second) == []
 }
+
+test "looks keep no played track alive" {
+  var heap = LazyHeap<Int>.new(:every(10)), unwatched = LazyHeap<Int>.new(:every(10))
+  var tracks = rotation(edit heap), same_tracks = rotation(edit unwatched)
+  for n in 1..=1000 {
+    read_ahead(edit heap, tracks, 3)
+    read_ahead(edit unwatched, same_tracks, 3)
+    expect look(edit heap, tracks) == [n, n + 1, n + 2]
+    expect heap.next(edit tracks) == n and unwatched.next(edit same_tracks) == n
+  }
+
+  expect heap.report() == unwatched.report()
+}
