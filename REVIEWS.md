@@ -52,3 +52,53 @@ README.md or NOTES.md names the first four. Each was tried, and could hurt a use
   Skipping a million tracks of `xs = cons(0, map(xs, add_one))` by `split_at` reached 970,000.
 - **Playing what's already computed never starts a collection, at any pace.** After all of a `list` of
   100,000 items was played at `:every(16)`, all 200,001 cells were still in use.
+
+## 2027-01-07, at ef5b971
+A second review of the same code, of what the first left out. Again no wrong item, look or account
+turned up. The two new bugs are about memory. The first review's are still open.
+
+Tried, from a separate program that adds the package with `stet add`, in an optimized build:
+- README.md's three examples and the demo, which print what it says. `stet release` passes for the
+  package, and for a program that uses it.
+- Items that are Bools, u32s, empty records, tuples, trees, Maps, Frozens, functions and `Problem`s,
+  at four paces. Four tasks that play and look at one shared heap, for 400,000 tracks.
+- 50,000 hours of 60 tracks as a list of lists, with 0, 1, 59 or 60 tracks of each hour played.
+- Functions that store a Set or a List of a million entries, and items of 1 MB. Neither is copied by
+  filtering, splitting, collecting or an account. A handle can't be stored with a function.
+- The benchmark before and after `coming_up` was added. Playing is as fast as it was.
+
+### Bugs, worst first
+1. **The first n tracks of a playlist keep all its later tracks alive, even once all n are computed.**
+   - Input: `tracks = iterate(1, add_one)`, and `top = first(split_at(share(tracks), 10))`. Play ten
+     tracks from a shared handle to `top` and release that, so that a look at `top` shows 1 to 10. Keep
+     `top`, play ten million tracks from `tracks`, and collect.
+   - Right: a few dozen live cells. No handle can ever give tracks 11 to 10,000,000 again. NOTES.md's
+     rule 4 says that played tracks don't stay alive, and README.md says that the live heap only grows
+     "if tracks are still needed". It's the leak that SPEC.md describes: a request for one half of a
+     pair keeps the other.
+   - Seen: 20,000,005 live cells and 628 MB, growing with each track. The account does show it, as a
+     backlog held by `split_at`. It's the same if `top` itself has played its ten tracks and has none
+     left, or if the count is 0. In those two cases, an extra `next` on `top` returns none and frees
+     it all, but nothing tells a user to read past the last track.
+2. **Minor: the table for a crowd of handles outlasts every handle that was made with the crowd.**
+   - Input: share a list 5 million times, and then once more as `late`. Release the 5 million in order,
+     and collect. Make a new list `fresh`, release `late`, play a million tracks, and collect. Two
+     handles are left, and each was made when at most two others existed.
+   - Right: about 1 MB. README.md says that a handle "that you made while millions of others existed
+     keeps their table, at 20 bytes a slot, until you release it", and `late` has been released.
+   - Seen: 5,000,001 `handle_slots` and 103 MB, until `fresh` is released too. If the shared list had a
+     name, it's 327 MB, or 65 bytes a slot, though only one named handle is left.
+
+### For the owner to decide
+README.md or NOTES.md touches on each of these. Each was tried, and could hurt a user.
+- **`peak_live_cells` can be far below the real peak,** though README.md's example prints it as "at
+  most". Keep a shared handle while tracks are played, then release it and collect. After 100,000
+  tracks, 200,000 cells had been alive, and it said 73,744. After 3,000 tracks it said 3. NOTES.md
+  does say that collections measure it, but its rule 6 says that the report tells the truth.
+- **The pace that README.md advises for large items is very slow in a large heap.** At `:every(16)`,
+  30,000 tracks took 2.4 s beside a list of 100,000 Ints, and 32 s beside a million, against 0.4 ms at
+  the default. So it's a poor way around the first review's bug 1.
+- **How long a chain of postponed functions can be depends on the item's type.** NOTES.md says "much
+  more than 100,000". If an item is a record with a `[u8; 1024]` in it, 25,000 worked and 30,000 ended
+  the program, as 20,000 did in a `--dev` build. A record of eight ordinary fields managed 200,000,
+  but not 100,000 in a `--dev` build.
