@@ -1,0 +1,46 @@
+// A split at n is complete once its nth entry is computed, and no sooner.
+
+import lazyheap { Lazy, LazyHeap }
+import ./helpers { live_cells, paces, play, play_all, rotation }
+
+fn count_to(last: Size) -> List<Int> { List.filled_by(last, n => n + 1) }
+
+test "the first ten tracks don't keep the later ones alive" {
+  var heap = LazyHeap<Int>.new()
+  var tracks = rotation(edit heap)
+  (count, is_played_itself) = each((10, false), (10, true), (0, false))
+  var top = heap.first(heap.split_at(heap.share(tracks), count))
+  var reader = heap.share(top)
+  expect play(edit heap, edit reader, count) == count_to(count)
+  if is_played_itself { swap(edit top, edit reader) }
+  heap.release(reader)
+
+  _ = play(edit heap, edit tracks, 20_000)
+  expect live_cells(edit heap) < 100
+  expect play_all(edit heap, top) == count_to(if is_played_itself { 0 } else { count })
+}
+
+test "a look at the rest shows its tracks once the first part's last one is played" {
+  var heap = LazyHeap<Int>.new(each(paces))
+  (first, rest) = heap.halves(heap.split_at(heap.list([1, 2, 3, 4, 5]), 2))
+  var show = first
+  expect heap.next(edit show) == 1 and heap.coming_up(rest, 10) == []
+  expect heap.next(edit show) == 2 and heap.coming_up(rest, 10) == [3, 4, 5]
+}
+
+test "a split at 0 is complete at once" {
+  var heap = LazyHeap<Int>.new(each(paces))
+  (show, rest) = heap.halves(heap.split_at(heap.list([1, 2, 3, 4, 5]), 0))
+  expect heap.coming_up(rest, 10) == [1, 2, 3, 4, 5] and play_all(edit heap, show) == []
+}
+
+fn never_run(edit _heap: LazyHeap<Int>, take _list: Lazy) -> Lazy { panic("the function ran") }
+
+test "completing a split computes no entry after its last" {
+  var heap = LazyHeap<Int>.new(each(paces))
+  count = each(0..4)
+  var list = heap.postpone(heap.empty(), never_run)
+  for n in reverse 1..=count { list = heap.cons(heap.item(n), list) }
+  (show, rest) = heap.halves(heap.split_at(list, count))
+  expect play_all(edit heap, show) == count_to(count) and heap.coming_up(rest, 10) == []
+}
