@@ -124,3 +124,32 @@ test "no combination of operations keeps played tracks alive" (stages: Stages) {
   expect heap.report().collections > 0
   expect heap.report().peak_live_cells <= 5 + 20 * stages.size
 }
+
+// How the last entry of a split's first part comes to be computed.
+type Reader = first_part | shared_handle | rest
+
+test "a complete split's first part keeps just its own tracks, whatever it was split from" (
+  stages: Stages,
+  count: u8,
+  reader: Reader,
+) {
+  var heap = LazyHeap<Int>.new(:every(101))
+  var list = naturals(edit heap)
+  for stage in stages { list = add_stage(edit heap, list, stage) }
+  (first, second) = heap.halves(heap.split_at(heap.share(list), count))
+  var show = first, rest = second, ahead = heap.share(show)
+  match reader {
+    :first_part => _ = play(edit heap, edit show, count)
+    :shared_handle => _ = play(edit heap, edit ahead, count)
+    :rest => _ = heap.next(edit rest)
+  }
+
+  _ = play(edit heap, edit list, Int(count) + 10)
+  for other in take [list, rest, ahead] { heap.release(other) }
+
+  // A track that's waiting for map has an item too, which is the one that it'll be made from.
+  left = if reader is :first_part { 0 } else { Int(count) }
+  expect heap.account().lines[0].items_alone == left
+  expect play(edit heap, edit show, left) == List.filled_by(left, n => n)
+  expect live_cells(edit heap) == 1
+}
