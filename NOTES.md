@@ -19,6 +19,7 @@ None.
    playlist gives.
 9. The tracks that a look shows me are exactly the ones that the handle plays next, in the same order.
 10. Looking calls none of my functions, and adds nothing to the report's computations.
+11. Once a split is complete, its first part keeps no later track alive.
 
 ## Other rules
 - Whoever asks for a loop of selections gets the failure `:depends_on_itself`, whether or not a
@@ -31,6 +32,9 @@ None.
   read that comes too early spoils its value for good.
 - A value's kind is only checked when it's needed, so `cons` accepts a tail that isn't a list.
 - `split_at`, `span` and `partition` compute no more of the list than the half that's read needs.
+- A split at n is complete as soon as its own nth entry is computed, by reading either half, or at once
+  if n is 0. A look at the rest then shows what's ready in it. Playing the list that was split doesn't
+  complete it.
 - The package's own operations can wait on each other to any depth. Functions given to `postpone` that
   wait on each other use the native stack, and a chain of much more than 100,000 of them panics.
 - The report's `live_cells` and `peak_live_cells` are measured by collections, and are 0 until the first.

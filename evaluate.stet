@@ -113,18 +113,18 @@ inline fn LazyHeap.step(edit self) fails Problem {
         @finish_split(at, side, item, rest: :partition(function, tail))
       }
     }
-    :split_at(count, list) => {
-      :count(left) = @cells[count] else panic("the cell isn't a count")
-      if left == 0 {
-        return @finish(at, :pair(allocate(edit @cells, :empty), list))
-      }
-
-      match @need_list(list) {
-        :started => {}
-        :empty => @finish(at, :pair(list, list))
-        :cons(head, tail) => {
+    :split_at(count, list) => match @need_list(list) {
+      :started => {}
+      :empty => @finish(at, :pair(list, list))
+      :cons(head, tail) => {
+        :count(left) = @cells[count] else panic("the cell isn't a count")
+        if left > 1 {
           @cells[count] = :count(left - 1)
           @finish_split(at, :first, head, rest: :split_at(count, tail))
+        } else {
+          // The first part ends here and now, since work that was left for later would keep tail.
+          end = allocate(edit @cells, :empty)
+          @finish(at, :pair(allocate(edit @cells, :cons(head, end)), tail))
         }
       }
     }

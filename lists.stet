@@ -47,8 +47,10 @@ pub fn LazyHeap.interleave(edit self, take one: Lazy, take other: Lazy) -> Lazy 
   @hold_new(:postponed(:interleave(@give_up(one), @give_up(other))), name)
 }
 
-// The pair of a list's first count items, or all of them if it's shorter, and the rest.
+// The pair of a list's first count items, or all of them if it's shorter, and the rest. The first
+// part keeps the whole list alive until its last entry has been computed, by reading either half.
 pub fn LazyHeap.split_at(edit self, take list: Lazy, count: Size) -> Lazy {
+  if count == 0 { return @pair(@empty(), list) }
   name = @name_of(list)
   @hold_new(:postponed(:split_at(allocate(edit @cells, :count(count)), @give_up(list))), name)
 }

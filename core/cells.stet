@@ -55,8 +55,8 @@ pub type Cell<Item: Owned> =
   | pair(Address, Address)
   // One of the program's functions, by its position in a list that's kept beside the cells.
   | function(u32)
-  // How many items a split_at has left. One placeholder at a time owns it, and counts it down. It
-  // isn't in the Work, since that would make every cell larger.
+  // How many items a split_at has left, which is at least 1. One placeholder at a time owns it, and
+  // counts it down. It isn't in the Work, since that would make every cell larger.
   | count(Size)
   // A placeholder, at each stage of its life. A finished one only points to its result.
   | undefined

@@ -70,15 +70,14 @@ test "a kept pair is found" {
   expect play(edit heap, edit show, 1000).size == 1000
   expect heap.account() == Account {
     lines: [
-      line("tracks", cells: 2001, items: 999, held_by(:pair, 1000)),
+      line("tracks", cells: 2003, items: 1000, held_by(:pair, 1000)),
       line("show", cells: 0, items: 0),
     ],
-    shared_cells: 6,
-    shared_items: 1,
+    shared_cells: 1,
   }
 
   heap.release(pair)
-  expect live_cells(edit heap) == 6
+  expect live_cells(edit heap) == 1
 }
 
 test "a cycle of an endless list is found" {

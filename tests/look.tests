@@ -108,9 +108,10 @@ test "a look stops at a selection until something else has computed its pair" {
   var heap = LazyHeap<Int>.new(each(paces), performs_selections: each(true, false))
   (show, rest) = heap.halves(heap.split_at(heap.list([1, 2, 3, 4]), 2))
   expect look(edit heap, show) == [] and look(edit heap, rest) == []
+  read_ahead(edit heap, show, 1)
+  expect look(edit heap, show) == [1] and look(edit heap, rest) == []
   read_ahead(edit heap, show, 2)
-  expect look(edit heap, show) == [1, 2] and look(edit heap, rest) == []
-  read_ahead(edit heap, show, 3)
+  expect look(edit heap, show) == [1, 2]
   expect look(edit heap, rest) == [3, 4] and play_all(edit heap, rest) == [3, 4]
 }
 

@@ -1,0 +1,39 @@
+// Checks what a heap keeps, at sizes that are too large for the ordinary tests.
+
+import lazyheap { Lazy, LazyHeap }
+
+fn plus_one(n: Int) -> Int { n + 1 }
+
+fn skip(edit heap: LazyHeap<Int>, edit list: Lazy, count: Int) {
+  for _ in 0..count { _ = heap.next(edit list) }
+}
+
+// Keeps a rotation's first few tracks while ten million are played.
+fn keep_first(count: Size, is_played_itself: Bool) {
+  var heap = LazyHeap<Int>.new()
+  var tracks = heap.iterate(1, plus_one)
+  var top = heap.first(heap.split_at(heap.share(tracks), count))
+  var reader = heap.share(top)
+  skip(edit heap, edit reader, count)
+  if is_played_itself { swap(edit top, edit reader) }
+  heap.release(reader)
+
+  skip(edit heap, edit tracks, 10_000_000)
+  heap.collect()
+  live_cells = heap.report().live_cells
+  Console.print("a split at {count}: {live_cells} live cells")
+  if live_cells >= 100 { panic("the first part keeps later tracks") }
+
+  left = if is_played_itself { 0 } else { count }
+  for n in 1..=left {
+    if heap.next(edit top) != n { panic("track {n} of the first part is wrong") }
+  }
+
+  if heap.next(edit top) is not none { panic("the first part doesn't end") }
+}
+
+fn main() {
+  keep_first(10, is_played_itself: false)
+  keep_first(10, is_played_itself: true)
+  keep_first(0, is_played_itself: false)
+}

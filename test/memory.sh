@@ -1,0 +1,7 @@
+#!/bin/sh
+# Checks what large heaps keep, in an optimized build. The program panics if one keeps too much.
+set -e
+
+program=tmp/memory-under-test
+stet build bench/memory.stet -o "$program" > /dev/null
+"$program"
