@@ -1,0 +1,69 @@
+// A joined playlist plays in proportion to its tracks and joins, whichever end they were added to.
+
+import lazyheap { Lazy, LazyHeap }
+import sim
+import ./helpers { paces, play, play_all }
+
+fn count_to(last: Size) -> List<Int> { List.filled_by(last, n => n + 1) }
+
+fn followed_by(edit heap: LazyHeap<Int>, take list: Lazy, tracks: [Int]) -> Lazy {
+  heap.append(list, heap.list(tracks))
+}
+
+test "a playlist that's built by adding albums to its end takes about a step for each track" {
+  var heap = LazyHeap<Int>.new()
+  var playlist = heap.empty()
+  for _ in 0..200 { playlist = followed_by(edit heap, playlist, count_to(100)) }
+  tracks = play_all(edit heap, playlist)
+  expect tracks.size == 20_000 and tracks.sum() == 200 * 5050
+  expect heap.report().computations <= 2 * 20_000
+}
+
+test "a queue that's added to while it plays takes a few steps for each request" {
+  var heap = LazyHeap<Int>.new()
+  var queue = heap.empty()
+  for n in 1..=500 { queue = followed_by(edit heap, queue, [n]) }
+  for n in 1..=2000 {
+    queue = followed_by(edit heap, queue, [500 + n])
+    expect heap.next(edit queue) == n
+  }
+
+  expect heap.report().computations <= 8 * 2500
+}
+
+const bytes_for_each_call = 1_000_000
+
+// A stored function can have no effects, so its calls are counted by the memory that they allocate.
+fn add_ten(n: Int) -> Int { n + List.filled(bytes_for_each_call, u8(10))[n] }
+
+test "versions of a playlist play their own tracks, and compute the ones that they share once" {
+  var heap = LazyHeap<Int>.new(each(paces))
+  a = followed_by(edit heap, heap.map(heap.list([1, 2]), add_ten), [3])
+  b = followed_by(edit heap, heap.share(a), [4])
+  c = followed_by(edit heap, heap.share(a), [5])
+  bytes = sim.bytes_allocated(() => {
+    expect play_all(edit heap, heap.share(b)) == [11, 12, 3, 4]
+    expect play_all(edit heap, heap.share(a)) == [11, 12, 3]
+    expect play_all(edit heap, heap.share(c)) == [11, 12, 3, 5]
+  })
+
+  expect bytes / bytes_for_each_call == 2
+}
+
+test "a playlist that starts with itself fails, however it's joined" {
+  var heap = LazyHeap<Int>.new(each(paces))
+  (declared, definition) = heap.declare()
+  var x = declared
+  heap.define(definition, followed_by(edit heap, followed_by(edit heap, heap.share(x), [1]), [2]))
+  var longer = followed_by(edit heap, heap.share(x), [3])
+  expect heap.next(edit longer) fails :depends_on_itself
+  expect heap.next(edit x) fails :depends_on_itself
+}
+
+test "a playlist that ends with itself repeats" {
+  var heap = LazyHeap<Int>.new(each(paces))
+  (declared, definition) = heap.declare()
+  var y = declared
+  heap.define(definition, heap.append(followed_by(edit heap, heap.list([1]), [2]), heap.share(y)))
+  expect play(edit heap, edit y, 5) == [1, 2, 1, 2, 1]
+}
