@@ -67,3 +67,80 @@ test "a playlist that ends with itself repeats" {
   heap.define(definition, heap.append(followed_by(edit heap, heap.list([1]), [2]), heap.share(y)))
   expect play(edit heap, edit y, 5) == [1, 2, 1, 2, 1]
 }
+
+fn never_run(edit _heap: LazyHeap<Int>, take _list: Lazy) -> Lazy { panic("the function ran") }
+
+test "no part of a joined playlist is computed before its turn" {
+  var heap = LazyHeap<Int>.new(each(paces))
+  (before, after) = (each(1..8), each(1..5))
+  var playlist = heap.empty()
+  for n in 1..=before { playlist = followed_by(edit heap, playlist, [n]) }
+  for _ in 0..after {
+    playlist = heap.append(playlist, heap.postpone(heap.empty(), never_run))
+  }
+
+  expect play(edit heap, edit playlist, before) == count_to(before)
+}
+
+type Few = Int where 0 <= it <= 3
+
+// `preview` reads ahead in a longer version that's then released, and `keep` holds on to a version.
+// The last two leave the tracks as they are, but put other work between two joins.
+type Step =
+  | add_to_end(Few)
+  | add_to_front(Few)
+  | play(Few)
+  | preview(Few, Few)
+  | keep
+  | select
+  | postpone
+
+type Routine = List<Step> where it.size <= 6
+
+fn unchanged(edit _heap: LazyHeap<Int>, take value: Lazy) -> Lazy { value }
+
+// Goes through a routine many times, plays what's left, and checks each track against a List.
+// Returns how many computations that took, and how many tracks were read and joins made.
+fn follow_routine(routine: Routine, times: Size) -> (Int, Int) {
+  var heap = LazyHeap<Int>.new(), plain = List<Int>(), size = 0
+  var playlist = heap.empty()
+  for time in 0..times {
+    for step in routine {
+      size += 1
+      match step {
+        :add_to_end(count) => {
+          playlist = followed_by(edit heap, playlist, List.filled(count, time))
+          plain += List.filled(count, time)
+        }
+        :add_to_front(count) => {
+          playlist = heap.append(heap.list(List.filled(count, -time)), playlist)
+          plain = List.filled(count, -time) + plain
+        }
+        :play(count) => {
+          tracks = play(edit heap, edit playlist, count)
+          expect tracks == plain.first_items(count)
+          plain.remove_range(0, tracks.size)
+          size += count
+        }
+        :preview(joins, count) => {
+          var longer = heap.share(playlist)
+          for _ in 0..joins { longer = followed_by(edit heap, longer, []) }
+          expect play(edit heap, edit longer, count) == plain.first_items(count)
+          heap.release(longer)
+          size += joins + count
+        }
+        :keep => _ = heap.share(playlist)
+        :select => playlist = heap.first(heap.pair(playlist, heap.empty()))
+        :postpone => playlist = heap.postpone(playlist, unchanged)
+      }
+    }
+  }
+
+  expect play_all(edit heap, playlist) == plain
+  (heap.report().computations, size + plain.size)
+}
+
+test "any way of joining and playing takes a few steps for each track and join" (routine: Routine) {
+  (computations, size) = follow_routine(routine, 300)
+  expect computations <= 8 * size
+}

@@ -103,6 +103,27 @@ fn random_program(seed: Int) -> List<Step> {
   steps
 }
 
+// Long chains of joins, whose versions are shared, played in any order and defined by each other.
+fn random_joins(seed: Int) -> List<Step> {
+  var rng = random.new(seed), steps: List<Step> = [:make(:finite(2))], made = 1
+  for _ in 0..70 {
+    (newest, a, b) = (made - 1 - rng.below(min(made, 2)), rng.below(made), rng.below(made))
+    parts: List<Make> = [:finite(rng.below(3)), :declared, :map(a), :tail(a), :rescue(a)]
+    step: Step = match rng.below(10) {
+      0..=3 => :make(:append(newest, b))
+      4 => :make(:append(a, newest))
+      5..=6 => :make(parts[rng.below(parts.size)])
+      7 => :define(a)
+      else => :play(if rng.below(2) == 0 { newest } else { a })
+    }
+
+    steps.extend(List.filled(if step is :play(_) { 1 + rng.below(8) } else { 1 }, step))
+    if step is :make(_) { made += 1 }
+  }
+
+  steps
+}
+
 // This is usually one of the newest values of the right kind.
 fn pick(edit rng: random.Rng, suitable: [Int], count: Int) -> Int {
   if rng.below(20) == 0 { return rng.below(count) }
@@ -381,7 +402,12 @@ fn rescue<Item: Owned + Copy + Numbered>(edit heap: LazyHeap<Item>, take list: L
 }
 
 test "a program gives the same items, for the same work, whenever collections happen" (seed: u32) {
-  program = random_program(seed)
+  check_against_plain(random_program(seed))
+}
+
+test "so does a program that's mostly joins" (seed: u32) { check_against_plain(random_joins(seed)) }
+
+fn check_against_plain(program: [Step]) {
   (expected, size) = run_plain(program)
   steps = program[..size]
   (heard, computations) = run<Int>(steps.filter(step => step is not :collect), :manual)
