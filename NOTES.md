@@ -11,7 +11,7 @@ None.
 4. Tracks that I've played don't stay alive. After a collection, no finished placeholder is left,
    and no waiting selection whose pair is ready, however long the chain.
 5. Nothing is computed before I need it, apart from the items of `iterate` that I skip, and nothing is
-   computed twice.
+   computed twice, apart from the joins of a shared earlier version of a playlist.
 6. The report tells me the truth about how small the live heap is.
 7. The account is true. What the lines keep alone and the shared cells add up to the live cells, and
    releasing all of one line's handles frees exactly the cells that it kept alone.
@@ -20,6 +20,8 @@ None.
 9. The tracks that a look shows me are exactly the ones that the handle plays next, in the same order.
 10. Looking calls none of my functions, and adds nothing to the report's computations.
 11. Once a split is complete, its first part keeps no later track alive.
+12. Playing a joined playlist takes time roughly in proportion to its tracks and joins, whichever end
+    they were added to, and even if I add to it while it plays.
 
 ## Other rules
 - Whoever asks for a loop of selections gets the failure `:depends_on_itself`, whether or not a
@@ -35,6 +37,8 @@ None.
 - A split at n is complete as soon as its own nth entry is computed, by reading either half, or at once
   if n is 0. A look at the rest then shows what's ready in it. Playing the list that was split doesn't
   complete it.
+- Playing a joined playlist may bypass the joins of a shared earlier version. That version then pays for
+  them when it's played itself, and until then a look at it may show fewer tracks.
 - The package's own operations can wait on each other to any depth. Functions given to `postpone` that
   wait on each other use the native stack, and a chain of much more than 100,000 of them panics.
 - The report's `live_cells` and `peak_live_cells` are measured by collections, and are 0 until the first.

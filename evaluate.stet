@@ -131,6 +131,7 @@ inline fn LazyHeap.step(edit self) fails Problem {
     :append(front, back) => match @need_list(front) {
       :started => {}
       :empty => @finish_as(at, back)
+      :cons(head, tail) if @is_in_long_chain() => @finish_chain(head, tail)
       :cons(head, tail) => @finish(at, :cons(head, @later(:append(tail, back))))
     }
     :interleave(one, other) => match @need_list(one) {
@@ -230,6 +231,38 @@ inline fn LazyHeap.finish_split(edit self, at: Address, side: Side, head: Addres
   second = @later(:select(:second, source))
   longer = allocate(edit @cells, :cons(head, side.of(first, second)))
   @finish(at, :pair(side.of(longer, first), side.of(second, longer)))
+}
+
+// A chain of appends is regrouped if it's at least this long, which is two pairs. Regrouping a
+// single pair might not shorten anything: if x is (songs + x) + jingle, then x + news would come
+// upon x's append again on each lap, and pile up another jingle.
+const long_chain = 4
+
+// An append starts no work but its front, so appends that are next to each other on the stack are a
+// chain, and each will pass the same entry on to the one before it.
+inline fn LazyHeap.is_in_long_chain(self) -> Bool {
+  @stack.size >= long_chain
+    and @stack.last_items(long_chain).all(at => @cells[at] is :running(:append(_, _)))
+}
+
+// Ends the whole chain of appends with the entry that the newest has found. Every second one goes
+// on as rest + (back + after) in place of (rest + back) + after, so the next entry has a chain
+// that's half as long, and so has each shared version along it. Nothing is regrouped until there's
+// an entry, so a loop fails as it does in any other work.
+fn LazyHeap.finish_chain(edit self, head: Address, tail: Address) {
+  var rest = tail
+  while @back_of_newest() is some(back) {
+    @finish(@newest(), :cons(head, @later(:append(rest, back))))
+    after = @back_of_newest() else return
+    rest = @later(:append(rest, @later(:append(back, after))))
+    @finish(@newest(), :cons(head, rest))
+  }
+}
+
+// The second list of the newest work, if that's an append.
+inline fn LazyHeap.back_of_newest(self) -> Address? {
+  :running(:append(_, back)) = @cells[try @stack.last()] else return none
+  back
 }
 
 // Ends the newest work by pointing it at a value that's already in the heap.

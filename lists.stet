@@ -36,6 +36,7 @@ pub fn LazyHeap.filter(edit self, take list: Lazy, take passes: fn(Item) -> Bool
   @hold_new(:postponed(:filter(@store(:check(passes)), @give_up(list))), name)
 }
 
+// Playing takes time in proportion to the tracks and the joins, whichever end they were added to.
 pub fn LazyHeap.append(edit self, take front: Lazy, take back: Lazy) -> Lazy {
   name = @name_of(front) else @name_of(back)
   @hold_new(:postponed(:append(@give_up(front), @give_up(back))), name)

@@ -2,7 +2,7 @@
 
 import lazyheap { Lazy, LazyHeap }
 import sim
-import ./helpers { paces, play, play_all }
+import ./helpers { live_cells, paces, play, play_all }
 
 fn count_to(last: Size) -> List<Int> { List.filled_by(last, n => n + 1) }
 
@@ -10,13 +10,13 @@ fn followed_by(edit heap: LazyHeap<Int>, take list: Lazy, tracks: [Int]) -> Lazy
   heap.append(list, heap.list(tracks))
 }
 
-test "a playlist that's built by adding albums to its end takes about a step for each track" {
+test "a playlist that's built by adding albums to its end takes a few steps for each track" {
   var heap = LazyHeap<Int>.new()
   var playlist = heap.empty()
   for _ in 0..200 { playlist = followed_by(edit heap, playlist, count_to(100)) }
   tracks = play_all(edit heap, playlist)
   expect tracks.size == 20_000 and tracks.sum() == 200 * 5050
-  expect heap.report().computations <= 2 * 20_000
+  expect heap.report().computations <= 4 * 20_000
 }
 
 test "a queue that's added to while it plays takes a few steps for each request" {
@@ -143,4 +143,22 @@ fn follow_routine(routine: Routine, times: Size) -> (Int, Int) {
 test "any way of joining and playing takes a few steps for each track and join" (routine: Routine) {
   (computations, size) = follow_routine(routine, 300)
   expect computations <= 8 * size
+}
+
+type UpToADozen = Int where 0 <= it <= 12
+
+test "a playlist that loops before its end stays the same size, whatever it's joined to" (
+  songs: UpToADozen,
+  never_reached: UpToADozen,
+  added_later: UpToADozen,
+) {
+  var heap = LazyHeap<Int>.new()
+  (declared, definition) = heap.declare()
+  var playlist = declared, lap = heap.append(heap.list(count_to(songs + 1)), heap.share(playlist))
+  for _ in 0..never_reached { lap = followed_by(edit heap, lap, [0]) }
+  heap.define(definition, lap)
+  for _ in 0..added_later { playlist = followed_by(edit heap, playlist, [0]) }
+
+  expect play(edit heap, edit playlist, 3000) == List.filled_by(3000, n => n % (songs + 1) + 1)
+  expect live_cells(edit heap) <= 10 + 6 * (songs + never_reached + added_later)
 }
