@@ -61,3 +61,16 @@ test "memory that the pace is going to use again is kept" {
   heap.collect()
   expect has_room(edit heap.cells, 100_000) and has_room(edit heap.spare, 100_000)
 }
+
+// A look shortens each chain that it has to walk, so one that changes no cell has walked none.
+test "only the first look after a long show walks past the played tracks" {
+  var heap = LazyHeap<Int>.new(:manual)
+  (first, rest) = heap.halves(heap.split_at(heap.iterate(1, plus(_, 1)), 100))
+  var show = first
+  for _ in 0..100 { _ = heap.next(edit show) }
+  expect heap.coming_up(rest, 10) == []
+
+  cells = copy heap.cells
+  expect heap.coming_up(rest, 10) == []
+  expect heap.cells == cells
+}

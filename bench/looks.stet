@@ -57,6 +57,34 @@ fn measure(load: Load) {
   )
 }
 
+fn plus_one(n: Int) -> Int { n + 1 }
+
+// Times three looks at the rest of a rotation after a long show. Beside a large list, no collection
+// comes to shorten the way for them.
+fn time_looks_after_show() -> List<Int> {
+  var heap = LazyHeap<Int>.new()
+  _ = heap.list(count_to(3 * item_count))
+  heap.collect()
+  (first, second) = heap.halves(heap.split_at(heap.iterate(1, plus_one), item_count))
+  var show = first, rest = second, micros = List<Int>()
+  for _ in 0..item_count { _ = heap.next(edit show) }
+  for _ in 0..3 {
+    start = Clock.monotonic()
+    if not heap.coming_up(rest, 10).is_empty() { panic("a look after the show is wrong") }
+    micros.push((Clock.monotonic() - start).micros())
+  }
+
+  if heap.next(edit rest) != item_count + 1 { panic("the track after the show is wrong") }
+  micros
+}
+
 fn main() {
   for load in Load.all { measure(load) }
+
+  // A single look is timed, so the best of three runs leaves out the machine's own pauses.
+  runs = List.filled_by(3, _ => time_looks_after_show())
+  for n, name in ["first", "second", "third"] {
+    best = runs.map(micros => micros[n]).min() else panic("there are three runs")
+    Console.print("{name}: {best} us for this look after a show")
+  }
 }
