@@ -1,3 +1,4 @@
+import random
 import sim
 import ./tests/memory { has_room }
 
@@ -73,4 +74,46 @@ test "only the first look after a long show walks past the played tracks" {
   cells = copy heap.cells
   expect heap.coming_up(rest, 10) == []
   expect heap.cells == cells
+}
+
+// Lists, pairs and selections, each made from one of the newest, and perhaps with a loop.
+fn tangle(edit heap: LazyHeap<Int>, edit rng: random.Rng) -> List<Lazy> {
+  (declared, definition) = heap.declare()
+  var values: List<Lazy> = [declared, heap.list([1, 2])]
+  for _ in 0..40 {
+    a = heap.share(values[values.size - 1 - rng.below(2)])
+    b = heap.share(values[rng.below(values.size)])
+    value = match rng.below(6) {
+      0 => heap.pair(a, b)
+      1 => heap.first(heap.pair(a, b))
+      2 => heap.second(heap.pair(b, a))
+      3 => heap.pair(heap.first(a), b)
+      4 => heap.first(heap.first(heap.pair(a, b)))
+      else => heap.cons(heap.second(heap.pair(b, heap.item(0))), a)
+    }
+
+    values.push(value)
+  }
+
+  heap.define(definition, heap.share(values[rng.below(values.size)]))
+  values
+}
+
+test "a look leaves no chain for a later look to walk, in any tangle of selections" (seed: u32) {
+  var heap = LazyHeap<Int>.new(:manual), rng = random.new(seed)
+  values = tangle(edit heap, edit rng)
+  for value in reverse values {
+    before = copy heap.cells
+    shown = heap.coming_up(value, 5)
+    after = copy heap.cells
+
+    // Each selection that it performed points straight to the end, whoever comes to it next.
+    for at, cell in after {
+      if before[at] is :postponed(_) and cell is :finished(end) {
+        expect after[end] is not :finished(_)
+      }
+    }
+
+    expect heap.coming_up(value, 5) == shown and heap.cells == after
+  }
 }
