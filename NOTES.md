@@ -97,4 +97,7 @@ A look at what's coming up:
 - It performs those selections as a read would, so they aren't in the report's `selections_performed`.
 - It leaves the handle where it is, makes no handle, cell or collection, and keeps nothing alive. It
   works inside a postponed function, where it stops at the work that's running.
-- Its time doesn't depend on the rest of the heap.
+- The first look at the rest of a split may pay once for the tracks that were played from its first part
+  since the last collection, which can be many in a large heap. A later look takes microseconds, and pays
+  only for tracks that were played in between. Otherwise a look's time doesn't depend on the rest of the
+  heap.

@@ -57,7 +57,8 @@ pub fn LazyHeap.coming_up(edit self, list: Lazy, count: Int) -> List<Item> {
 //
 // It performs the selections that it passes, and doesn't just read through them. A chain of them
 // grows until the next collection, which is further off in a larger heap, and every look would have
-// to walk all of it.
+// to walk all of it. Once performed they're a chain of finished placeholders, so it also follows
+// the address and each source a second time, which shortens that chain.
 fn LazyHeap.reach(edit self, address: Address) -> Address? {
   claim terminates
   claim identical(self, LazyHeap { ..old self, cells: @cells, ages: @ages })
@@ -91,12 +92,31 @@ fn LazyHeap.reach(edit self, address: Address) -> Address? {
       }
       :pair(first, second) if @stack.size > depth => {
         selection = @newest()
-        :running(:select(side, _)) = @cells[selection] else panic("a look only starts selections")
+        (side, source) = @selection_at(selection)
+        _ = @follow(source)
+        proof ends_are_ahead(before, @cells, @stack[depth..])
         @point(selection, side.of(first, second))
         _ = @stack.pop()
         next = selection
       }
       else => {
+        for n in depth..@stack.size {
+          invariant identical(self, LazyHeap {
+            ..old self,
+            cells: @cells,
+            ages: @ages,
+            stack: @stack,
+          })
+
+          invariant before.is_shortened_to(@cells, @stack[depth..])
+
+          proof ends_are_ahead(before, @cells, @stack[depth..])
+          (_, source) = @selection_at(@stack[n])
+          _ = @follow(source)
+        }
+
+        proof ends_are_ahead(before, @cells, @stack[depth..])
+        _ = @follow(address)
         is_waiting = @stack.size > depth
         @postpone_again(depth)
         proof keeps_values(before, seen_through(@cells))
@@ -104,6 +124,11 @@ fn LazyHeap.reach(edit self, address: Address) -> Address? {
       }
     }
   }
+}
+
+inline fn LazyHeap.selection_at(self, at: Address) -> (Side, Address) {
+  :running(:select(side, source)) = @cells[at] else panic("a look only starts selections")
+  (side, source)
 }
 
 // A look goes past a selection whose pair is computed, even if collections don't.
