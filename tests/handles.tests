@@ -1,7 +1,8 @@
-// A handle that's no longer good is refused, and never reads some other value.
+// A handle that's no longer good is refused, and never reads some other value. The table
+// of handles is no larger than it has to be.
 
 import lazyheap { Lazy, LazyHeap }
-import ./helpers { paces, plus }
+import ./helpers { named, paces, play, plus, rotation }
 import ./panics { outcome_of }
 
 const refusal = "the handle has been released, or belongs to another heap"
@@ -103,4 +104,20 @@ test "a handle that has been released can't be named" {
   })
 
   expect heard == refusal
+}
+
+test "a handle that's made after a crowd has gone doesn't keep the crowd's table" {
+  var heap = LazyHeap<Int>.new()
+  list = named(edit heap, each("", "archive"), heap.list([1, 2, 3]))
+  crowd = List.filled_by(5000, _ => heap.share(list))
+  late = named(edit heap, "late", heap.share(list))
+  for handle in take crowd { heap.release(handle) }
+  if each(true, false) { heap.collect() }
+
+  var tracks = rotation(edit heap)
+  heap.release(late)
+  _ = play(edit heap, edit tracks, 1000)
+  heap.collect()
+  expect heap.report().handles == 2 and heap.report().handle_slots < 1000
+  expect heap.next(edit tracks) == 1001
 }
