@@ -83,6 +83,9 @@ pub inline fn Roots.add(edit self, address: Address) -> RootId {
   // The table only grows when it has no vacant slot.
   claim @slot_count() == max((old self).slot_count(), @count())
 
+  // A root that's added while few others exist can't keep a large table.
+  claim result.slot <= (old self).count()
+
   position = u32.of(@addresses.size) else panic("the heap has more than 2^32 handles")
   if position == @slots.size {
     @slots.push(position)
