@@ -44,6 +44,8 @@ None.
 - The report's `live_cells` and `peak_live_cells` are measured by collections, and are 0 until the first.
 - A collection gives memory back once the heap has room for four times what it's likely to need,
   whether that room held live cells or only garbage.
+- A handle keeps the table of handles no larger than the number of handles that there were when it was
+  made, counting itself. The table never shrinks below 16 slots.
 - A handle that a function given to `postpone` puts in an item, by way of a `Frozen`, is released with
   its others. Using it afterward panics.
 

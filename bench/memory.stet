@@ -32,8 +32,32 @@ fn keep_first(count: Size, is_played_itself: Bool) {
   if heap.next(edit top) is not none { panic("the first part doesn't end") }
 }
 
+// Makes a rotation once five million handles have come and gone, apart from the last.
+fn outlast_crowd(name: Str, collects: Bool) {
+  var heap = LazyHeap<Int>.new()
+  list = heap.list([1, 2, 3])
+  heap.set_name(list, name)
+  crowd = List.filled_by(5_000_000, _ => heap.share(list))
+  late = heap.share(list)
+  heap.set_name(late, "late")
+  for handle in take crowd { heap.release(handle) }
+  if collects { heap.collect() }
+
+  var tracks = heap.iterate(1, plus_one)
+  heap.release(late)
+  skip(edit heap, edit tracks, 1_000_000)
+  heap.collect()
+  report = heap.report()
+  Console.print("after a crowd: {report.handles} handles in {report.handle_slots} slots")
+  if report.handles != 2 or report.handle_slots >= 1000 { panic("the crowd's table is kept") }
+  if heap.next(edit tracks) != 1_000_001 { panic("the rotation lost its place") }
+}
+
 fn main() {
   keep_first(10, is_played_itself: false)
   keep_first(10, is_played_itself: true)
   keep_first(0, is_played_itself: false)
+  outlast_crowd("", collects: true)
+  outlast_crowd("archive", collects: true)
+  outlast_crowd("", collects: false)
 }

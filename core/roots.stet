@@ -77,6 +77,7 @@ pub fn Roots.count(self) -> Size { @addresses.size }
 pub fn Roots.slot_count(self) -> Size { @slots.size }
 
 pub inline fn Roots.add(edit self, address: Address) -> RootId {
+  claim terminates
   claim (old self).held(result) is none and @held(result) == address
   claim @differs_only_at(old self, result) and @count() == (old self).count() + 1
 
@@ -91,6 +92,16 @@ pub inline fn Roots.add(edit self, address: Address) -> RootId {
     @slots.push(position)
     @positions.push(position)
     @high_water = max(@high_water, @slots.size)
+  }
+
+  // Trade a high slot for the vacant one at its own position, until a low one turns up. A slot
+  // stays at its own position until a removal disturbs it, so there are few trades for each root.
+  while @slots[position] > position {
+    decreases count_displaced(@slots, @slots.size)
+
+    spec before = @slots
+    swap_slots(edit @slots, edit @positions, position, @slots[position])
+    proof fewer_are_displaced(before, @slots, before[position], @slots.size)
   }
 
   @addresses.push(address)
@@ -199,6 +210,26 @@ inline fn Roots.position_of(self, id: RootId) -> u32 {
 inline fn swap_slots(edit slots: [u32], edit positions: [u32], one: Size, other: Size) {
   positions.swap(slots[one], slots[other])
   slots.swap(one, other)
+}
+
+// How many of the first positions don't have their own slot.
+spec fn count_displaced(slots: [u32], count: Int) -> Int {
+  claim result >= 0
+
+  if count <= 0 { return 0 }
+  is_displaced = slots.get(count - 1) is some(slot) and slot != count - 1
+  count_displaced(slots, count - 1) + if is_displaced { 1 } else { 0 }
+}
+
+proof fn fewer_are_displaced(before: [u32], after: [u32], returned: u32, count: Int) {
+  require count <= before.size, after.size == before.size, returned < before.size
+  require before[returned] != returned, after[returned] == returned
+  require every at, slot in before { slot != at or after[at] == at }
+  claim count_displaced(after, count) + (if returned < count { 1 } else { 0 })
+    <= count_displaced(before, count)
+  decreases max(count, 0)
+
+  if count > 0 { fewer_are_displaced(before, after, returned, count - 1) }
 }
 
 // A handle can't be given another slot, so only the vacant ones after the last held one can go.
