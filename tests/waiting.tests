@@ -1,17 +1,17 @@
 // How many played tracks can wait for a collection.
 
 import lazyheap { Lazy, LazyHeap, Report }
-import ./helpers { rotation }
+import ./helpers { play_all, plus, rotation }
 
 // The limit that README.md gives for the default pace, from the report just after a collection.
 fn stated_limit(_report: Report) -> Int { 4096 }
 
 // Plays one track at a time, and checks that no more than the limit are played between collections.
-fn check_waiting(edit heap: LazyHeap<Int>, count: Int, play_one: fn(edit LazyHeap<Int>)) {
+fn check_waiting(edit heap: LazyHeap<Int>, count: Int, play: fn(edit LazyHeap<Int>)) {
   heap.collect()
   var last = heap.report(), waiting = 0
   for _ in 0..count {
-    play_one(edit heap)
+    play(edit heap)
     report = heap.report()
     if report.collections > last.collections {
       last = report
@@ -28,4 +28,54 @@ test "no more of a rotation's tracks wait than is stated, beside a list of title
   _ = heap.list(List.filled(each(0, 10_000), 0))
   var tracks = rotation(edit heap)
   check_waiting(edit heap, 100_000, playing => _ = playing.next(edit tracks))
+}
+
+// A lone item takes the fewest cells, and a list that's already computed takes no new ones.
+type Source = rotation | mapped | computed_list | lone_items
+type Thousands = Int where 0 <= it <= 10
+
+// Keeps a list and a crowd of handles, and returns the playlist for a source.
+fn set_up(edit heap: LazyHeap<Int>, source: Source, items: Size, handles: Size) -> Lazy {
+  kept = heap.list(List.filled(items, 0))
+  for _ in 0..handles { _ = heap.share(kept) }
+  match source {
+    :rotation => rotation(edit heap)
+    :mapped => heap.map(rotation(edit heap), plus(_, 1))
+    :computed_list => {
+      tracks = rotation(edit heap)
+      _ = play_all(edit heap, heap.first(heap.split_at(heap.share(tracks), items)))
+      tracks
+    }
+    :lone_items => heap.empty()
+  }
+}
+
+fn play_one(edit heap: LazyHeap<Int>, source: Source, edit playlist: Lazy) {
+  if source is :lone_items {
+    track = heap.item(1)
+    expect heap.get(track) == 1
+    heap.release(track)
+  } else {
+    expect heap.next(edit playlist) is not none
+  }
+}
+
+test "the limit holds however tracks are made, and whatever else is alive" (
+  source: Source,
+  items: Thousands,
+  handles: Thousands,
+) {
+  var heap = LazyHeap<Int>.new()
+  var playlist = set_up(edit heap, source, 1000 * items, 1000 * handles)
+  check_waiting(edit heap, 70_000, playing => play_one(edit playing, source, edit playlist))
+}
+
+test "at a fixed pace, no more new tracks wait than its number of cells" {
+  (source, cells) = (each(Source.all), each(1, 16, 1000))
+  var heap = LazyHeap<Int>.new(:every(cells))
+  var playlist = set_up(edit heap, source, items: 100, handles: 100)
+  for _ in 0..3000 {
+    play_one(edit heap, source, edit playlist)
+    expect heap.report().used_cells - heap.report().live_cells <= cells
+  }
 }
