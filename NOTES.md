@@ -50,8 +50,9 @@ None.
   its others. Using it afterward panics.
 
 Limits:
-- The automatic pace counts cells, and doesn't weigh items, so about 4,000 played tracks can wait for a
-  collection. A program with large items chooses `:every(n)`.
+- The automatic pace counts cells, and doesn't weigh items, so up to 8,192 + 3 × the live heap's size
+  played tracks can wait for a collection. The size is the report's `live_cells` + `handles` at the last
+  one. A program with large items chooses `:every(n)`, and pays for copying the live heap that often.
 - A handle that's used with another heap panics, unless that heap holds one with the same slot and
   serial number, as two new heaps do for their first handles. It then stands for that one.
 - Dropping a handle isn't a compile error. It keeps its value alive, and shows in the report's `handles`

@@ -416,7 +416,8 @@ fn LazyHeap.named_handles(self) -> List<NamedHandle> {
 }
 
 // The automatic pace allows twice as much allocation as the last collection had work, so collecting
-// costs a constant for each cell that's allocated, however large the heap gets.
+// costs a constant for each cell that's allocated, however large the heap gets. README.md's limit
+// on the played tracks that can wait follows from this.
 fn next_limit(pace: Pace, live_cells: Size, root_count: Size) -> Int {
   match pace {
     :automatic => live_cells + max(min_allowance, 2 * (live_cells + root_count))

@@ -32,6 +32,26 @@ fn keep_first(count: Size, is_played_itself: Bool) {
   if heap.next(edit top) is not none { panic("the first part doesn't end") }
 }
 
+// Counts the tracks that a rotation plays between collections, beside a list of other items.
+fn wait_beside(item_count: Size) {
+  var heap = LazyHeap<Int>.new()
+  _ = heap.list(List.filled(item_count, 0))
+  var tracks = heap.iterate(1, plus_one)
+  heap.collect()
+  for _ in 0..2 {
+    last = heap.report()
+    limit = 8192 + 3 * (last.live_cells + last.handles)
+    var waiting = 0
+    while heap.report().collections == last.collections {
+      _ = heap.next(edit tracks)
+      waiting += 1
+      if waiting > limit { panic("more tracks wait than README.md says") }
+    }
+
+    Console.print("beside {item_count} items: {waiting} tracks waited, with a limit of {limit}")
+  }
+}
+
 // Makes a rotation once five million handles have come and gone, apart from the last.
 fn outlast_crowd(name: Str, collects: Bool) {
   var heap = LazyHeap<Int>.new()
@@ -57,6 +77,7 @@ fn main() {
   keep_first(10, is_played_itself: false)
   keep_first(10, is_played_itself: true)
   keep_first(0, is_played_itself: false)
+  for item_count in [0, 10_000, 1_000_000] { wait_beside(item_count) }
   outlast_crowd("", collects: true)
   outlast_crowd("archive", collects: true)
   outlast_crowd("", collects: false)

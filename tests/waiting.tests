@@ -4,7 +4,7 @@ import lazyheap { Lazy, LazyHeap, Report }
 import ./helpers { play_all, plus, rotation }
 
 // The limit that README.md gives for the default pace, from the report just after a collection.
-fn stated_limit(_report: Report) -> Int { 4096 }
+fn stated_limit(report: Report) -> Int { 8192 + 3 * (report.live_cells + report.handles) }
 
 // Plays one track at a time, and checks that no more than the limit are played between collections.
 fn check_waiting(edit heap: LazyHeap<Int>, count: Int, play: fn(edit LazyHeap<Int>)) {
@@ -20,6 +20,9 @@ fn check_waiting(edit heap: LazyHeap<Int>, count: Int, play: fn(edit LazyHeap<In
 
     waiting += 1
     expect waiting <= stated_limit(last)
+
+    // Each track that's still in memory has a cell, however it was played.
+    expect report.used_cells <= stated_limit(last)
   }
 }
 
