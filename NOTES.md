@@ -36,7 +36,7 @@ None.
 - `split_at`, `span` and `partition` compute no more of the list than the half that's read needs.
 - A split at n is complete as soon as its own nth entry is computed, by reading either half, or at once
   if n is 0. A look at the rest then shows what's ready in it. Playing the list that was split doesn't
-  complete it.
+  complete it. With selections turned off, a first part that hasn't been read still keeps the whole pair.
 - Playing a joined playlist may bypass the joins of a shared earlier version. That version then pays for
   them when it's played itself, and until then a look at it may show fewer tracks.
 - The package's own operations can wait on each other to any depth. Functions given to `postpone` that

@@ -25,6 +25,9 @@ pub fn plus(n: Int, amount: Int) -> Int { n + amount }
 pub fn is_below(n: Int, limit: Int) -> Bool { n < limit }
 pub fn is_multiple(n: Int, factor: Int) -> Bool { n % factor == 0 }
 
+// The items 1 to last.
+pub fn count_to(last: Size) -> List<Int> { List.filled_by(last, n => n + 1) }
+
 // The endless list 0, 1, 2, and so on.
 pub fn naturals(edit heap: LazyHeap<Int>) -> Lazy { heap.iterate(0, plus(_, 1)) }
 

@@ -2,9 +2,7 @@
 
 import lazyheap { Lazy, LazyHeap }
 import sim
-import ./helpers { live_cells, paces, play, play_all }
-
-fn count_to(last: Size) -> List<Int> { List.filled_by(last, n => n + 1) }
+import ./helpers { count_to, live_cells, paces, play, play_all }
 
 fn followed_by(edit heap: LazyHeap<Int>, take list: Lazy, tracks: [Int]) -> Lazy {
   heap.append(list, heap.list(tracks))

@@ -1,9 +1,7 @@
 // A split at n is complete once its nth entry is computed, and no sooner.
 
 import lazyheap { Lazy, LazyHeap }
-import ./helpers { live_cells, paces, play, play_all, rotation }
-
-fn count_to(last: Size) -> List<Int> { List.filled_by(last, n => n + 1) }
+import ./helpers { count_to, live_cells, paces, play, play_all, rotation }
 
 test "the first ten tracks don't keep the later ones alive" {
   var heap = LazyHeap<Int>.new()

@@ -136,10 +136,12 @@ pub proof fn one_step<Item: Owned>(heap: Snapshot<Item>, at: Address) {
   depth_is_enough(heap, depth)
   if heap.cells.get(at) is some(:finished(next)) { needs_if_shallower(heap, at, next) }
   if heap.performs_selections and heap.cells.get(at) is some(:postponed(:select(side, source))) {
-    // A selection needs its source, and then the half that it gives.
+    // A selection needs its source.
     needs_if_shallower(heap, at, source)
     if heap.ready_half(side, source) is some(half) {
       if heap.target(at) is not none { deeper_is_same(heap, source, heap.height(at) - 1, depth) }
+
+      // It also needs the half that it gives.
       needs_if_shallower(heap, at, half)
     }
   }
