@@ -80,6 +80,13 @@ test "a kept pair is found" {
   expect live_cells(edit heap) == 1
 }
 
+test "the pair of a split at 0 holds the whole list" {
+  var heap = LazyHeap<Int>.new()
+  _ = heap.split_at(named(edit heap, "tracks", heap.list([1, 2, 3])), 0)
+  expect heap.account().lines.map(each => "{each}")
+    == [`"tracks": 1 handle, 9 cells and 3 items alone, backlog of 3 held by pair`]
+}
+
 test "a cycle of an endless list is found" {
   var heap = LazyHeap<Int>.new(each(paces))
   var list = heap.cycle(named(edit heap, "loop", rotation(edit heap)))
@@ -201,4 +208,13 @@ test "no name can pass for another line of the text" {
 
   expect "{line(name, cells: 0, items: 0)}"
     == "{shown}: 1 handle, 0 cells and 0 items alone, no backlog"
+}
+
+test "a long name is whole in its line, and cut short in the text" {
+  var heap = LazyHeap<Int>.new()
+  _ = named(edit heap, "z".repeat(1500), heap.item(1))
+  account = heap.account()
+  expect account.lines.map(each => each.name) == ["z".repeat(1500)]
+  expect "{account}".lines()[0]
+    == "\"{"z".repeat(1000)}...\": 1 handle, 1 cell and 1 item alone, no backlog"
 }

@@ -28,6 +28,18 @@ test "a handle that a computation left in an item is refused, even once its slot
   expect heard == refusal
 }
 
+test "a look refuses a handle that a computation left in an item, even for no tracks" {
+  count = each(0, 10)
+  heard = outcome_of(() => {
+    var heap = LazyHeap<Entry>.new()
+    entry = heap.postpone(heap.list([:track(1)]), wrap_as_show)
+    :show(tracks) = heap.get(entry) else panic("the entry is a show")
+    "{heap.coming_up(tracks.value, count).size} tracks"
+  })
+
+  expect heard == refusal
+}
+
 // `escape` runs a computation that makes some handles, and leaves one of them in its item.
 type Step = hold | release(u8) | escape(u8) | collect
 

@@ -1,5 +1,5 @@
-import lazyheap { LazyHeap, Pace, Report }
-import ./helpers { live_cells, paces, play, play_all }
+import lazyheap { LazyHeap, Pace, Problem, Report }
+import ./helpers { live_cells, paces, play, play_all, rotation }
 
 test "a list gives back its items" (items: List<Int>) {
   var heap = LazyHeap<Int>.new(each(paces))
@@ -38,6 +38,14 @@ test "a value of the wrong kind is refused" {
   expect heap.next(edit nested) fails :not_an_item
 }
 
+test "each failure prints as a sentence" {
+  expect "{Problem.depends_on_itself}" == "a value is needed in order to compute itself"
+  expect "{Problem.not_defined}" == "a value was needed before it was defined"
+  expect "{Problem.not_an_item}" == "an item was needed, but the value is a list or a pair"
+  expect "{Problem.not_a_list}" == "a list was needed, but the value is an item or a pair"
+  expect "{Problem.not_a_pair}" == "a pair was needed, but the value is an item or a list"
+}
+
 test "the report counts cells, collections and handles" {
   var heap = LazyHeap<Int>.new(:manual)
   var list = heap.list([1, 2, 3])
@@ -54,6 +62,17 @@ test "the report counts cells, collections and handles" {
     handles: 2,
     handle_slots: 3,
   }
+}
+
+test "only a collection measures the peak, so it misses what came and went in between" {
+  var heap = LazyHeap<Int>.new()
+  var tracks = rotation(edit heap)
+  other = heap.share(tracks)
+  _ = play(edit heap, edit tracks, 3000)
+  heap.release(other)
+  report = heap.report()
+  expect report.collections == 0 and report.used_cells == 6002 and report.peak_live_cells == 0
+  expect live_cells(edit heap) == 3 and heap.report().peak_live_cells == 3
 }
 
 test "each pace collects when it says" {

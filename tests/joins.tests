@@ -66,6 +66,21 @@ test "a playlist that ends with itself repeats" {
   expect play(edit heap, edit y, 5) == [1, 2, 1, 2, 1]
 }
 
+test "a playlist fails at a part that isn't defined, and goes on from there once it is" {
+  var heap = LazyHeap<Int>.new()
+  (x, definition) = heap.declare()
+  var playlist = heap.append(followed_by(edit heap, heap.list([1, 2]), [3]), x)
+  for n in 6..=8 { playlist = followed_by(edit heap, playlist, [n]) }
+  for n in 1..=3 {
+    expect (heap.next(edit playlist) catch _ { none }) == n
+  }
+
+  expect heap.next(edit playlist) fails :not_defined
+  expect heap.next(edit playlist) fails :not_defined
+  heap.define(definition, heap.list([4, 5]))
+  expect play_all(edit heap, playlist) == [4, 5, 6, 7, 8]
+}
+
 fn never_run(edit _heap: LazyHeap<Int>, take _list: Lazy) -> Lazy { panic("the function ran") }
 
 test "no part of a joined playlist is computed before its turn" {

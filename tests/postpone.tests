@@ -86,3 +86,14 @@ test "a computation that needs itself fails, and isn't run again" {
   expect heap.get(value) fails :depends_on_itself
   expect heap.report().computations == 1
 }
+
+test "a computation that was read too early keeps its failure, and spoils no other" {
+  var heap = LazyHeap<Int>.new()
+  (y, definition) = heap.declare()
+  early = heap.postpone(heap.share(y), careless_double)
+  late = heap.postpone(heap.share(y), careless_double)
+  expect heap.get(early) fails :not_defined
+  heap.define(definition, heap.item(5))
+  expect heap.get(y) == 5 and heap.get(late) == 10
+  expect heap.get(early) fails :not_defined
+}

@@ -26,6 +26,17 @@ test "a look at the rest shows its tracks once the first part's last one is play
   expect heap.next(edit show) == 2 and heap.coming_up(rest, 10) == [3, 4, 5]
 }
 
+test "reading the rest completes a split, and playing the list that was split doesn't" {
+  var heap = LazyHeap<Int>.new()
+  var tracks = rotation(edit heap)
+  (show, second) = heap.halves(heap.split_at(heap.share(tracks), 2))
+  var rest = second
+  expect play(edit heap, edit tracks, 5) == [1, 2, 3, 4, 5]
+  expect heap.coming_up(show, 10) == [] and heap.coming_up(rest, 10) == []
+  expect heap.next(edit rest) == 3
+  expect heap.coming_up(show, 10) == [1, 2] and heap.coming_up(rest, 10) == [4, 5]
+}
+
 test "a split at 0 is complete at once" {
   var heap = LazyHeap<Int>.new(each(paces))
   (show, rest) = heap.halves(heap.split_at(heap.list([1, 2, 3, 4, 5]), 0))
