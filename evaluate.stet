@@ -271,92 +271,3 @@ inline fn LazyHeap.finish_as(edit self, at: Address, value: Address) {
   @point(at, value)
   _ = @stack.pop()
 }
-
-// For each finished placeholder, how many others have been finished since.
-spec data Ages { by_address: List<Int> = [] }
-
-spec fn Ages.of(self, address: Int) -> Int { max(0, @by_address.get(address) else 0) }
-
-spec fn Ages.after_finishing(self, placeholder: Address, cell_count: Int) -> Ages {
-  Ages {
-    by_address: range_list(0, cell_count)
-      .map(at => if at == placeholder { 0 } else { @of(at) + 1 }),
-  }
-}
-
-// Finishes a placeholder. Its value needn't be computed yet, so a long chain of selections takes no
-// room on the stack.
-inline fn LazyHeap.point(edit self, placeholder: Address, value: Address) {
-  end = @follow(value)
-  if end == placeholder {
-    @cells[placeholder] = :failed(:depends_on_itself)
-  } else {
-    @cells[placeholder] = :finished(end)
-    @ages = proof_only(@ages.after_finishing(placeholder, @cells.size))
-  }
-}
-
-// Returns the cell that an address leads to, past any finished placeholders.
-inline fn LazyHeap.follow(edit self, address: Address) -> Address {
-  claim terminates
-  claim @cells.get(result) is not some(:finished(_))
-  claim result == end_of(old @cells, address) and only_shortened(old @cells, @cells)
-  claim count_postponed(@cells) == count_postponed(old @cells)
-
-  :finished(next) = @cells[address] else return address
-  if @cells[next] is :finished(_) { @shorten(address) } else { next }
-}
-
-// Points each placeholder in a chain at the chain's end, so that nobody walks it twice.
-fn LazyHeap.shorten(edit self, start: Address) -> Address {
-  claim @cells.get(result) is not some(:finished(_))
-  claim result == end_of(old @cells, start) and only_shortened(old @cells, @cells)
-  claim count_postponed(@cells) == count_postponed(old @cells)
-
-  var end = start, at = start
-  while @cells[end] is :finished(next) {
-    invariant end_of(@cells, end) == end_of(@cells, start)
-    decreases @steps_from(end)
-
-    proof one_step(placeholders_of(@cells), end)
-    end = next
-  }
-
-  while @cells[at] is :finished(next) {
-    invariant end_of(old @cells, at) == end and only_shortened(old @cells, @cells)
-    decreases @steps_from(at)
-
-    proof one_step(placeholders_of(old @cells), at)
-    @cells[at] = :finished(end)
-    at = next
-  }
-
-  end
-}
-
-// A limit on how many finished placeholders lie ahead of an address.
-spec fn LazyHeap.steps_from(self, at: Address) -> Int {
-  if @cells.get(at) is some(:finished(_)) { @ages.of(at) + 1 } else { 0 }
-}
-
-spec fn placeholders_of<Item: Owned>(cells: [Cell<Item>]) -> Snapshot<Item> {
-  Snapshot { cells, performs_selections: false }
-}
-
-spec fn count_postponed<Item: Owned>(cells: [Cell<Item>]) -> Int {
-  cells.count(cell => cell is :postponed(_))
-}
-
-// Where the chain of finished placeholders that starts at an address ends.
-spec fn end_of<Item: Owned>(cells: [Cell<Item>], at: Address) -> Address? {
-  placeholders_of(cells).target(at)
-}
-
-// All that has changed is that some finished placeholders point straight to their chain's end.
-spec fn only_shortened<Item: Owned>(before: [Cell<Item>], after: [Cell<Item>]) -> Bool {
-  after.size == before.size and every at: Address {
-    at >= before.size
-      or identical(after[at], before[at])
-      or (before[at] is :finished(_) and after[at] is :finished(end) and end_of(before, at) == end)
-  }
-}

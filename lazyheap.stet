@@ -3,15 +3,16 @@
 
 pub module
 
-part evaluate, lists, look
+part evaluate, lists, look, placeholders
 
 import ./core/account { NamedHandle, account_of, count_alone, has_each_name_once }
 import ./core/backlogs
 import ./core/cells { Address, Cell, Side, Work, allocate, is_direct, is_mark }
 import ./core/collector { Collection }
 import ./core/meaning {
-  Move, Snapshot, functions_are_distinct, has_no_ready_selection, has_parent, one_step, same_items,
-  same_ready_items, ends_are_ahead, keeps_values, uses_all_functions,
+  Ages, Move, Snapshot, count_postponed, end_of, ends_are_ahead, functions_are_distinct,
+  has_no_ready_selection, has_parent, keeps_values, one_step, only_shortened, placeholders_of,
+  same_items, same_ready_items, uses_all_functions,
 }
 import ./core/roots { Name, RootId, Roots }
 
