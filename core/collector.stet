@@ -291,25 +291,3 @@ inline fn Collection.keep_inputs(edit self, work: Work) -> Work {
     :building => :building
   }
 }
-
-// How many cells of the old space could still be copied.
-spec fn uncopied<Item: Owned>(from: [Cell<Item>]) -> Int {
-  from.count(cell => cell is not (:moved(_) | :moved_pair(_, _, _)))
-}
-
-// How many more times settle can mark a cell and follow it.
-spec fn steps_left<Item: Owned>(cell: Cell<Item>) -> Int {
-  match cell {
-    :postponed(_) => 2
-    :finished(_) | :waiting(_, _) => 1
-    else => 0
-  }
-}
-
-// Only finished placeholders and selections have changed, and no value or other work.
-spec fn only_shortcuts<Item: Owned>(before: [Cell<Item>], after: [Cell<Item>]) -> Bool {
-  after.size == before.size and every at, cell in before {
-    cell is :finished(_) | :postponed(:select(_, _)) | :waiting(_, _) | :passing
-      or identical(after[at], cell)
-  }
-}

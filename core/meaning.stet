@@ -2,7 +2,7 @@
 
 import ./cells { Address, Cell, Side, Work }
 
-part proofs/meaning, proofs/placeholders, proofs/shortcuts
+part proofs/look, proofs/moves, proofs/placeholders, proofs/reaching, proofs/targets
 
 // A heap as it is between collections.
 pub spec data Snapshot<Item: Owned> { cells: List<Cell<Item>>, performs_selections: Bool }

@@ -3,6 +3,8 @@
 
 import ./cells { Address }
 
+part proofs/roots
+
 // Names one root. A slot is used again, but a serial number never is.
 pub data RootId { slot: u32, serial: Int }
 
@@ -210,26 +212,6 @@ inline fn Roots.position_of(self, id: RootId) -> u32 {
 inline fn swap_slots(edit slots: [u32], edit positions: [u32], one: Size, other: Size) {
   positions.swap(slots[one], slots[other])
   slots.swap(one, other)
-}
-
-// How many of the first positions don't have their own slot.
-spec fn count_displaced(slots: [u32], count: Int) -> Int {
-  claim result >= 0
-
-  if count <= 0 { return 0 }
-  is_displaced = slots.get(count - 1) is some(slot) and slot != count - 1
-  count_displaced(slots, count - 1) + if is_displaced { 1 } else { 0 }
-}
-
-proof fn fewer_are_displaced(before: [u32], after: [u32], returned: u32, count: Int) {
-  require count <= before.size, after.size == before.size, returned < before.size
-  require before[returned] != returned, after[returned] == returned
-  require every at, slot in before { slot != at or after[at] == at }
-  claim count_displaced(after, count) + (if returned < count { 1 } else { 0 })
-    <= count_displaced(before, count)
-  decreases max(count, 0)
-
-  if count > 0 { fewer_are_displaced(before, after, returned, count - 1) }
 }
 
 // A handle can't be given another slot, so only the vacant ones after the last held one can go.
