@@ -131,7 +131,7 @@ inline fn LazyHeap.step(edit self) fails Problem {
     :append(front, back) => match @need_list(front) {
       :started => {}
       :empty => @finish_as(at, back)
-      :cons(head, tail) if @is_in_long_chain() => @finish_chain(head, tail)
+      :cons(head, tail) if @is_in_deep_nest() => @finish_nest(head, tail)
       :cons(head, tail) => @finish(at, :cons(head, @later(:append(tail, back))))
     }
     :interleave(one, other) => match @need_list(one) {
@@ -233,23 +233,24 @@ inline fn LazyHeap.finish_split(edit self, at: Address, side: Side, head: Addres
   @finish(at, :pair(side.of(longer, first), side.of(second, longer)))
 }
 
-// A chain of appends is regrouped if it's at least this long, which is two pairs. Regrouping a
-// single pair might not shorten anything: if x is (songs + x) + jingle, then x + news would come
-// upon x's append again on each lap, and pile up another jingle.
-const long_chain = 4
+// Appends are nested if each is the front of another, as in (a + b) + c. A nest is regrouped if
+// it's at least this deep, which is two pairs. Regrouping a single pair might not shorten anything:
+// if x is (songs + x) + jingle, then x + news would come upon x's append again on each lap, and
+// pile up another jingle.
+const deep_nest = 4
 
 // An append starts no work but its front, so appends that are next to each other on the stack are a
-// chain, and each will pass the same entry on to the one before it.
-inline fn LazyHeap.is_in_long_chain(self) -> Bool {
-  @stack.size >= long_chain
-    and @stack.last_items(long_chain).all(at => @cells[at] is :running(:append(_, _)))
+// nest, and each will pass the same entry on to the one before it.
+inline fn LazyHeap.is_in_deep_nest(self) -> Bool {
+  @stack.size >= deep_nest
+    and @stack.last_items(deep_nest).all(at => @cells[at] is :running(:append(_, _)))
 }
 
-// Ends the whole chain of appends with the entry that the newest has found. Every second one goes
-// on as rest + (back + after) in place of (rest + back) + after, so the next entry has a chain
-// that's half as long, and so has each shared version along it. Nothing is regrouped until there's
+// Ends the whole nest of appends with the entry that the newest has found. Every second one goes
+// on as rest + (back + after) in place of (rest + back) + after, so the next entry has a nest
+// that's half as deep, and so has each shared version along it. Nothing is regrouped until there's
 // an entry, so a loop fails as it does in any other work.
-fn LazyHeap.finish_chain(edit self, head: Address, tail: Address) {
+fn LazyHeap.finish_nest(edit self, head: Address, tail: Address) {
   var rest = tail
   while @back_of_newest() is some(back) {
     @finish(@newest(), :cons(head, @later(:append(rest, back))))

@@ -11,8 +11,8 @@ import ./core/cells { Address, Cell, Side, Work, allocate, is_direct, is_mark }
 import ./core/collector { Collection }
 import ./core/meaning {
   Ages, Move, Snapshot, count_postponed, end_of, ends_are_ahead, functions_are_distinct,
-  has_no_ready_selection, has_parent, keeps_values, one_step, only_shortened, placeholders_of,
-  same_items, same_ready_items, uses_all_functions,
+  has_no_ready_selection, has_parent, keeps_values, one_step, placeholders_of,
+  redirects_placeholders, same_items, same_ready_items, uses_all_functions,
 }
 import ./core/roots { Name, RootId, Roots }
 

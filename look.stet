@@ -74,7 +74,7 @@ fn LazyHeap.reach(edit self, address: Address) -> Address? {
   loop {
     invariant identical(self, LazyHeap { ..old self, cells: @cells, ages: @ages, stack: @stack })
     invariant depth <= @stack.size and @stack[..depth] == old @stack
-    invariant before.is_shortened_to(@cells, @stack[depth..])
+    invariant before.may_become_in_look(@cells, @stack[depth..])
     invariant before.is_trail(address, @stack[depth..], next)
     decreases (count_postponed(@cells), @stack.size)
 
@@ -108,7 +108,7 @@ fn LazyHeap.reach(edit self, address: Address) -> Address? {
             stack: @stack,
           })
 
-          invariant before.is_shortened_to(@cells, @stack[depth..])
+          invariant before.may_become_in_look(@cells, @stack[depth..])
 
           proof ends_are_ahead(before, @cells, @stack[depth..])
           (_, source) = @selection_at(@stack[n])

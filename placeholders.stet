@@ -19,7 +19,7 @@ inline fn LazyHeap.point(edit self, placeholder: Address, value: Address) {
 inline fn LazyHeap.follow(edit self, address: Address) -> Address {
   claim terminates
   claim @cells.get(result) is not some(:finished(_))
-  claim result == end_of(old @cells, address) and only_shortened(old @cells, @cells)
+  claim result == end_of(old @cells, address) and redirects_placeholders(old @cells, @cells)
   claim count_postponed(@cells) == count_postponed(old @cells)
 
   :finished(next) = @cells[address] else return address
@@ -29,7 +29,7 @@ inline fn LazyHeap.follow(edit self, address: Address) -> Address {
 // Points each placeholder in a chain at the chain's end, so that nobody walks it twice.
 fn LazyHeap.shorten(edit self, start: Address) -> Address {
   claim @cells.get(result) is not some(:finished(_))
-  claim result == end_of(old @cells, start) and only_shortened(old @cells, @cells)
+  claim result == end_of(old @cells, start) and redirects_placeholders(old @cells, @cells)
   claim count_postponed(@cells) == count_postponed(old @cells)
 
   var end = start, at = start
@@ -42,7 +42,7 @@ fn LazyHeap.shorten(edit self, start: Address) -> Address {
   }
 
   while @cells[at] is :finished(next) {
-    invariant end_of(old @cells, at) == end and only_shortened(old @cells, @cells)
+    invariant end_of(old @cells, at) == end and redirects_placeholders(old @cells, @cells)
     decreases @ages.steps_from(@cells, at)
 
     proof one_step(placeholders_of(old @cells), at)

@@ -123,7 +123,7 @@ pub fn Collection.keep_all(edit self, edit addresses: [Address]) {
 fn Collection.settle(edit self, start: Address) -> Address {
   claim terminates
   claim uncopied(@from) == uncopied(old @from) and @to.size == old @to.size
-  claim only_shortcuts(old @from, @from)
+  claim spares_values_and_other_work(old @from, @from)
 
   // It performs a selection just when the pair is computed, and gives the right half.
   claim @before.target(result) == @before.target(start) and is_settled(@before, @from, result)

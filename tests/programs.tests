@@ -103,7 +103,7 @@ fn random_program(seed: Int) -> List<Step> {
   steps
 }
 
-// Long chains of joins, whose versions are shared, played in any order and defined by each other.
+// Deep nests of joins, whose versions are shared, played in any order and defined by each other.
 fn random_joins(seed: Int) -> List<Step> {
   var rng = random.new(seed), steps: List<Step> = [:make(:finite(2))], made = 1
   for _ in 0..70 {

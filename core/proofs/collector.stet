@@ -123,7 +123,10 @@ spec fn steps_left<Item: Owned>(cell: Cell<Item>) -> Int {
 }
 
 // Only finished placeholders and selections have changed, and no value or other work.
-spec fn only_shortcuts<Item: Owned>(before: [Cell<Item>], after: [Cell<Item>]) -> Bool {
+spec fn spares_values_and_other_work<Item: Owned>(
+  before: [Cell<Item>],
+  after: [Cell<Item>],
+) -> Bool {
   after.size == before.size and every at, cell in before {
     cell is :finished(_) | :postponed(:select(_, _)) | :waiting(_, _) | :passing
       or identical(after[at], cell)

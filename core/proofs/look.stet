@@ -26,8 +26,9 @@ spec fn Snapshot.is_started(self, at: Address, cells: [Cell<Item>]) -> Bool {
     and same_source == source
 }
 
-// The selections on the trail are running, and every other cell is a shortcut.
-pub spec fn Snapshot.is_shortened_to(self, cells: [Cell<Item>], trail: [Address]) -> Bool {
+// What a heap may be partway through a look. The selections on the trail are running, and every
+// other cell is a shortcut.
+pub spec fn Snapshot.may_become_in_look(self, cells: [Cell<Item>], trail: [Address]) -> Bool {
   @performs_selections
     and cells.size == @cells.size
     and every selection in trail { @is_started(selection, cells) }
@@ -62,7 +63,7 @@ proof fn end_is_ahead<Item: Owned>(
   at: Address,
   depth: Int,
 ) {
-  require before.is_shortened_to(now.cells, trail), not now.performs_selections
+  require before.may_become_in_look(now.cells, trail), not now.performs_selections
   claim if now.target_within(at, depth) is some(end) { before.leads_to(at, end) }
   decreases max(depth, 0)
 
@@ -78,7 +79,7 @@ pub proof fn ends_are_ahead<Item: Owned>(
   cells: [Cell<Item>],
   trail: [Address],
 ) {
-  require before.is_shortened_to(cells, trail)
+  require before.may_become_in_look(cells, trail)
 
   spec now = Snapshot { cells, performs_selections: false }
   claim every at: Address {
@@ -95,7 +96,7 @@ proof fn keeps_target<Item: Owned>(
   at: Address,
   depth: Int,
 ) {
-  require before.is_shortened_to(after.cells, []), after.performs_selections
+  require before.may_become_in_look(after.cells, []), after.performs_selections
   require before.target(at) is not none, before.height(at) <= depth
   claim after.target(at) == before.target(at)
   claim before.target(at) is some(end) and identical(after.cells.get(end), before.cells.get(end))
@@ -119,7 +120,7 @@ proof fn gains_no_value<Item: Owned>(
   at: Address,
   depth: Int,
 ) {
-  require before.is_shortened_to(after.cells, []), after.performs_selections
+  require before.may_become_in_look(after.cells, []), after.performs_selections
   require after.value_at(at) is not none, after.height(at) <= depth
   claim before.value_at(at) == after.value_at(at)
   decreases max(depth, 0)
@@ -135,7 +136,7 @@ proof fn gains_no_value<Item: Owned>(
 }
 
 pub proof fn keeps_values<Item: Owned>(before: Snapshot<Item>, after: Snapshot<Item>) {
-  require before.is_shortened_to(after.cells, []), after.performs_selections
+  require before.may_become_in_look(after.cells, []), after.performs_selections
   claim after.has_same_values(before)
 
   prove every at: Address { after.value_at(at) == before.value_at(at) } by {

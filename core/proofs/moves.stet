@@ -7,7 +7,7 @@ pub spec fn is_collected<Item: Owned>(move: Move<Item>, after: Snapshot<Item>) -
   move.gives(after.cells) and if after.performs_selections { has_no_ready_selection(after.cells) }
 }
 
-proof fn has_no_shortcuts<Item: Owned>(
+proof fn is_own_target<Item: Owned>(
   move: Move<Item>,
   after: Snapshot<Item>,
   at: Address,
@@ -18,7 +18,7 @@ proof fn has_no_shortcuts<Item: Owned>(
   decreases max(depth, 0)
 
   if depth > 0 and after.cells.get(at) is some(:postponed(:select(_, source))) {
-    has_no_shortcuts(move, after, source, depth - 1)
+    is_own_target(move, after, source, depth - 1)
   }
 }
 
@@ -35,7 +35,7 @@ proof fn same_kind<Item: Owned>(
     after.target(new) == new and move.before.target(earlier) == move.origins[new]
   }
 
-  has_no_shortcuts(move, after, new, after.cells.size + 1)
+  is_own_target(move, after, new, after.cells.size + 1)
 }
 
 pub proof fn same_items<Item: Owned>(

@@ -33,7 +33,7 @@ pub spec fn end_of<Item: Owned>(cells: [Cell<Item>], at: Address) -> Address? {
 }
 
 // All that has changed is that some finished placeholders point straight to their chain's end.
-pub spec fn only_shortened<Item: Owned>(before: [Cell<Item>], after: [Cell<Item>]) -> Bool {
+pub spec fn redirects_placeholders<Item: Owned>(before: [Cell<Item>], after: [Cell<Item>]) -> Bool {
   after.size == before.size and every at: Address {
     at >= before.size
       or identical(after[at], before[at])
