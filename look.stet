@@ -14,7 +14,7 @@ pub fn LazyHeap.coming_up(edit self, list: Lazy, count: Int) -> List<Item> {
     and identical(result, seen_through(old @cells).ready_items(start, count))
 
   // The handles, the running work and the report are as they were, and so is every value.
-  claim identical(self, LazyHeap { ..old self, cells: @cells, ages: @ages })
+  claim @differs_only_in_cells(old self)
   claim @report() == (old self).report()
   claim seen_through(@cells).has_same_values(seen_through(old @cells))
 
@@ -34,7 +34,7 @@ pub fn LazyHeap.coming_up(edit self, list: Lazy, count: Int) -> List<Item> {
   var items = List<Item>(), rest = @roots.get(list.root)
   spec first = rest
   while items.size < count {
-    invariant identical(self, LazyHeap { ..old self, cells: @cells, ages: @ages })
+    invariant @differs_only_in_cells(old self)
     invariant seen_through(@cells).has_same_values(before)
     invariant identical(
       items + before.ready_items(rest, count - items.size),
@@ -54,26 +54,38 @@ pub fn LazyHeap.coming_up(edit self, list: Lazy, count: Int) -> List<Item> {
 
 // Returns the cell that an address leads to, past finished placeholders and the selections whose
 // pairs are computed, or none if it leads to a selection that has to go on waiting.
-//
-// It performs the selections that it passes, and doesn't just read through them. A chain of them
-// grows until the next collection, which is further off in a larger heap, and every look would have
-// to walk all of it. Once performed they're a chain of finished placeholders, so it also follows
-// the address and each source a second time, which shortens that chain.
 fn LazyHeap.reach(edit self, address: Address) -> Address? {
   claim terminates
-  claim identical(self, LazyHeap { ..old self, cells: @cells, ages: @ages })
+  claim @differs_only_in_cells(old self)
   claim seen_through(@cells).has_same_values(seen_through(old @cells))
   claim match seen_through(old @cells).value_at(address) {
     some(value) => result == value
     none => if result is some(at) { @cells.get(at) is not some(:item(_) | :cons(_, _)) }
   }
 
+  before: ProofOnly<Snapshot<Item>> = proof_only(seen_through(@cells))
+  depth = @stack.size
+  end = @perform_selections(address)
+  is_waiting = @stack.size > depth
+  @shorten_sources(depth, before)
+  proof ends_are_ahead(before, @cells, @stack[depth..])
+  @shorten_way_from(address)
+  @postpone_again(depth)
+  proof keeps_values(before, seen_through(@cells))
+  if is_waiting { none } else { end }
+}
+
+// Goes from an address as far as it can without computing, and returns the cell that it stops at.
+// The selections that have to go on waiting are left running, on top of the stack.
+//
+// It performs the others, and doesn't just read through them. A chain of them grows until the next
+// collection, which is further off in a larger heap, and every look would have to walk all of it.
+inline fn LazyHeap.perform_selections(edit self, address: Address) -> Address {
   spec before = seen_through(@cells)
   depth = @stack.size
   var next = address
   loop {
-    invariant identical(self, LazyHeap { ..old self, cells: @cells, ages: @ages, stack: @stack })
-    invariant depth <= @stack.size and @stack[..depth] == old @stack
+    invariant @is_same_below_started_work(old self)
     invariant before.may_become_in_look(@cells, @stack[depth..])
     invariant before.is_trail(address, @stack[depth..], next)
     decreases (count_postponed(@cells), @stack.size)
@@ -93,38 +105,34 @@ fn LazyHeap.reach(edit self, address: Address) -> Address? {
       :pair(first, second) if @stack.size > depth => {
         selection = @newest()
         (side, source) = @selection_at(selection)
-        _ = @follow(source)
+        @shorten_way_from(source)
         proof ends_are_ahead(before, @cells, @stack[depth..])
         @point(selection, side.of(first, second))
         _ = @stack.pop()
         next = selection
       }
-      else => {
-        for n in depth..@stack.size {
-          invariant identical(self, LazyHeap {
-            ..old self,
-            cells: @cells,
-            ages: @ages,
-            stack: @stack,
-          })
-
-          invariant before.may_become_in_look(@cells, @stack[depth..])
-
-          proof ends_are_ahead(before, @cells, @stack[depth..])
-          (_, source) = @selection_at(@stack[n])
-          _ = @follow(source)
-        }
-
-        proof ends_are_ahead(before, @cells, @stack[depth..])
-        _ = @follow(address)
-        is_waiting = @stack.size > depth
-        @postpone_again(depth)
-        proof keeps_values(before, seen_through(@cells))
-        return if is_waiting { none } else { at }
-      }
+      else => return at
     }
   }
 }
+
+// A selection that has to go on waiting may have a source that the look has just performed.
+inline fn LazyHeap.shorten_sources(edit self, depth: Size, before: ProofOnly<Snapshot<Item>>) {
+  proved require depth <= @stack.size and before.may_become_in_look(@cells, @stack[depth..])
+
+  for n in depth..@stack.size {
+    invariant @differs_only_in_cells(old self)
+    invariant before.may_become_in_look(@cells, @stack[depth..])
+
+    proof ends_are_ahead(before, @cells, @stack[depth..])
+    (_, source) = @selection_at(@stack[n])
+    @shorten_way_from(source)
+  }
+}
+
+// The selections that a look has performed from an address are now a chain of finished
+// placeholders. Following that once more points each at its end, so no later look has to walk it.
+inline fn LazyHeap.shorten_way_from(edit self, address: Address) { _ = @follow(address) }
 
 inline fn LazyHeap.selection_at(self, at: Address) -> (Side, Address) {
   :running(:select(side, source)) = @cells[at] else panic("a look only starts selections")
@@ -134,4 +142,15 @@ inline fn LazyHeap.selection_at(self, at: Address) -> (Side, Address) {
 // A look goes past a selection whose pair is computed, even if collections don't.
 spec fn seen_through<Item: Owned>(cells: [Cell<Item>]) -> Snapshot<Item> {
   Snapshot { cells, performs_selections: true }
+}
+
+// The handles, the running work and the report are as they were.
+spec fn LazyHeap.differs_only_in_cells(self, before: LazyHeap<Item>) -> Bool {
+  @stack.size == before.stack.size and @is_same_below_started_work(before)
+}
+
+// Nothing but the cells has changed, though more work may have been put on top of the stack.
+spec fn LazyHeap.is_same_below_started_work(self, before: LazyHeap<Item>) -> Bool {
+  identical(self, LazyHeap { ..before, cells: @cells, ages: @ages, stack: @stack })
+    and before.stack.is_prefix_of(@stack)
 }
