@@ -110,14 +110,15 @@ pub fn LazyHeap.new(pace: Pace = :automatic, performs_selections: Bool = true) -
   }
 }
 
-pub fn LazyHeap.item(edit self, take item: Item) -> Lazy { @hold_new(:item(item)) }
+pub fn LazyHeap.item(edit self, take item: Item) -> Lazy {
+  @hold(allocate(edit @cells, :item(item)))
+}
 
-pub fn LazyHeap.empty(edit self) -> Lazy { @hold_new(:empty) }
+pub fn LazyHeap.empty(edit self) -> Lazy { @hold(allocate(edit @cells, :empty)) }
 
 // The list that starts with head, and goes on with the list tail.
 pub fn LazyHeap.cons(edit self, take head: Lazy, take tail: Lazy) -> Lazy {
-  name = @name_of(head) else @name_of(tail)
-  @hold_new(:cons(@give_up(head), @give_up(tail)), name)
+  @derive_from_two(head, tail, (a, b) => :cons(a, b))
 }
 
 pub fn LazyHeap.list(edit self, items: [Item]) -> Lazy {
@@ -131,8 +132,7 @@ pub fn LazyHeap.list(edit self, items: [Item]) -> Lazy {
 }
 
 pub fn LazyHeap.pair(edit self, take first: Lazy, take second: Lazy) -> Lazy {
-  name = @name_of(first) else @name_of(second)
-  @hold_new(:pair(@give_up(first), @give_up(second)), name)
+  @derive_from_two(first, second, (a, b) => :pair(a, b))
 }
 
 // Selects a pair's first half, without computing the pair. Once something else has computed it, the
@@ -148,8 +148,7 @@ pub fn LazyHeap.halves(edit self, take pair: Lazy) -> (Lazy, Lazy) {
 }
 
 inline fn LazyHeap.select(edit self, side: Side, take pair: Lazy) -> Lazy {
-  name = @name_of(pair)
-  @hold_new(:postponed(:select(side, @give_up(pair))), name)
+  @derive(pair, source => :postponed(:select(side, source)))
 }
 
 // Postpones a computation of your own, which is a named function. It's called at most once, when
@@ -161,13 +160,13 @@ pub fn LazyHeap.postpone(
   take argument: Lazy,
   take build: fn(edit LazyHeap<Item>, take Lazy) -> Lazy fails Problem,
 ) -> Lazy {
-  name = @name_of(argument)
-  @hold_new(:postponed(:build(@store(:build(build)), @give_up(argument))), name)
+  function = @store(:build(build))
+  @derive(argument, input => :postponed(:build(function, input)))
 }
 
 // Returns a value that will be defined later, so that its definition can refer to it.
 pub fn LazyHeap.declare(edit self) -> (Lazy, Definition) {
-  placeholder = @hold_new(:undefined)
+  placeholder = @hold(allocate(edit @cells, :undefined))
   (@share(placeholder), Definition { placeholder })
 }
 
@@ -178,7 +177,7 @@ pub fn LazyHeap.define(edit self, take definition: Definition, take value: Lazy)
 
 // Returns a second handle to the same value, which is still only computed once.
 pub fn LazyHeap.share(edit self, value: Lazy) -> Lazy {
-  @hold(@roots.get(value.root), @name_of(value))
+  @named_after(value, @hold(@roots.get(value.root)))
 }
 
 pub fn LazyHeap.release(edit self, take value: Lazy) { _ = @give_up(value) }
@@ -224,7 +223,7 @@ pub fn LazyHeap.next(edit self, edit list: Lazy) -> Item? fails Problem {
 pub fn LazyHeap.next_lazy(edit self, edit list: Lazy) -> Lazy? fails Problem {
   (head, tail) = try @open(list)
   @roots.set(list.root, tail)
-  @hold(head, @name_of(list))
+  @named_after(list, @hold(head))
 }
 
 // Computes a list's first cell, and returns its head and tail, or none if the list is empty.
@@ -427,26 +426,46 @@ fn next_limit(pace: Pace, live_cells: Size, root_count: Size) -> Int {
   }
 }
 
-// This may collect, so any address that the caller has is stale afterward.
-inline fn LazyHeap.hold(edit self, address: Address, take name: Name? = none) -> Lazy {
-  value = @hold_unnamed(address)
+// Makes a value from another handle, which it uses up, and passes that one's name on. Every
+// operation takes its inputs this way, and only has to say which cell holds their addresses. This
+// may collect once that cell is made.
+inline fn LazyHeap.derive(edit self, take input: Lazy, cell_of: fn(Address) -> Cell<Item>) -> Lazy {
+  // Giving up a handle forgets its name, so the name is read first.
+  name = @roots.name_of(input.root)
+  cell = cell_of(@give_up(input))
+  @with_name(@hold(allocate(edit @cells, cell)), name)
+}
+
+// Does the same for two inputs, and passes on the name of the first that has one.
+inline fn LazyHeap.derive_from_two(
+  edit self,
+  take one: Lazy,
+  take other: Lazy,
+  cell_of: fn(Address, Address) -> Cell<Item>,
+) -> Lazy {
+  name = @roots.name_of(one.root) else @roots.name_of(other.root)
+  cell = cell_of(@give_up(one), @give_up(other))
+  @with_name(@hold(allocate(edit @cells, cell)), name)
+}
+
+// Passes a name on from a handle that isn't being used up.
+inline fn LazyHeap.named_after(edit self, source: Lazy, take value: Lazy) -> Lazy {
+  @with_name(value, @roots.name_of(source.root))
+}
+
+// The handle has no name yet, so a program that names nothing can skip the table of names.
+inline fn LazyHeap.with_name(edit self, take value: Lazy, take name: Name?) -> Lazy {
   if name is not none { @roots.set_name(value.root, name) }
   value
 }
 
-fn LazyHeap.hold_unnamed(edit self, address: Address) -> Lazy {
+// Returns a new handle, which has no name. This may collect, so any address that the caller has is
+// stale afterward.
+fn LazyHeap.hold(edit self, address: Address) -> Lazy {
   root = @roots.add(address)
   if @cells.size >= @limit { @collect() }
   Lazy { root }
 }
-
-inline fn LazyHeap.hold_new(edit self, take cell: Cell<Item>, take name: Name? = none) -> Lazy {
-  proved require is_direct(cell) and cell is not :function(_)
-
-  @hold(allocate(edit @cells, cell), name)
-}
-
-inline fn LazyHeap.name_of(self, value: Lazy) -> Name? { @roots.name_of(value.root) }
 
 // The address is only good until the next collection.
 fn LazyHeap.give_up(edit self, take value: Lazy) -> Address { @roots.remove(value.root) }
