@@ -1,8 +1,6 @@
 import random
 import sim
-import ./tests/memory { has_room }
-
-fn plus(n: Int, amount: Int) -> Int { n + amount }
+import ./tests/helpers { has_room, plus }
 
 test "a function is dropped with the last work that uses it" {
   var heap = LazyHeap<Int>.new(:manual)

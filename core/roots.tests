@@ -1,5 +1,5 @@
 import sim
-import ../tests/memory { has_room }
+import ../tests/helpers { has_room }
 
 // `scope` adds some roots, names one and removes one, as a program's function might, and then
 // truncates.

@@ -1,5 +1,5 @@
 import lazyheap { Account, AccountLine, Backlog, Lazy, LazyHeap }
-import ./helpers { held_by, is_multiple, live_cells, named, paces, play, plus, rotation }
+import ./helpers { held_by, is_multiple, live_cells, named, never_run, paces, play, plus, rotation }
 
 fn line(name: Str, cells: Int, items: Int, backlog: Backlog? = none) -> AccountLine {
   AccountLine { name, handles: 1, cells_alone: cells, items_alone: items, backlog }
@@ -139,8 +139,6 @@ test "a definition that hasn't been used is an unnamed handle" {
   heap.define(definition, named(edit heap, "bulletin", heap.item(1)))
   expect heap.account() == Account { lines: [line("news", cells: 1, items: 1)] }
 }
-
-fn never_run(edit _heap: LazyHeap<Int>, take _list: Lazy) -> Lazy { panic("the function ran") }
 
 test "an account makes one collection and runs nothing, even with a loop in the heap" {
   var heap = LazyHeap<Int>.new(each(paces), performs_selections: each(true, false))

@@ -1,5 +1,5 @@
 import lazyheap { Backlog, Holder, Lazy, LazyHeap }
-import ./helpers { held_by, is_below, named, naturals, paces, plus }
+import ./helpers { held_by, is_below, named, naturals, paces, plus, unchanged }
 
 // The backlog of a heap whose handles have no names.
 fn backlog_in(edit heap: LazyHeap<Int>) -> Backlog? {
@@ -7,8 +7,6 @@ fn backlog_in(edit heap: LazyHeap<Int>) -> Backlog? {
   expect lines.size == 1
   lines[0].backlog
 }
-
-fn unchanged(edit _heap: LazyHeap<Int>, take value: Lazy) -> Lazy { value }
 
 fn hold_with(edit heap: LazyHeap<Int>, holder: Holder, take list: Lazy) -> Lazy {
   match holder {

@@ -2,8 +2,7 @@
 // of handles is no larger than it has to be.
 
 import lazyheap { Lazy, LazyHeap }
-import ./helpers { named, paces, play, plus, rotation }
-import ./panics { outcome_of }
+import ./helpers { named, outcome_of, paces, play, plus, rotation }
 
 const refusal = "the handle has been released, or belongs to another heap"
 

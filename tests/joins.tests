@@ -2,7 +2,7 @@
 
 import lazyheap { Lazy, LazyHeap }
 import sim
-import ./helpers { count_to, live_cells, paces, play, play_all }
+import ./helpers { count_to, live_cells, never_run, paces, play, play_all, unchanged }
 
 fn followed_by(edit heap: LazyHeap<Int>, take list: Lazy, tracks: [Int]) -> Lazy {
   heap.append(list, heap.list(tracks))
@@ -81,8 +81,6 @@ test "a playlist fails at a part that isn't defined, and goes on from there once
   expect play_all(edit heap, playlist) == [4, 5, 6, 7, 8]
 }
 
-fn never_run(edit _heap: LazyHeap<Int>, take _list: Lazy) -> Lazy { panic("the function ran") }
-
 test "no part of a joined playlist is computed before its turn" {
   var heap = LazyHeap<Int>.new(each(paces))
   (before, after) = (each(1..8), each(1..5))
@@ -109,8 +107,6 @@ type Step =
   | postpone
 
 type Routine = List<Step> where it.size <= 6
-
-fn unchanged(edit _heap: LazyHeap<Int>, take value: Lazy) -> Lazy { value }
 
 // Goes through a routine many times, plays what's left, and checks each track against a List.
 // Returns how many computations that took, and how many tracks were read and joins made.

@@ -1,5 +1,8 @@
 import lazyheap { Lazy, LazyHeap }
-import ./helpers { is_below, is_multiple, live_cells, naturals, paces, play, play_all, plus }
+import ./helpers {
+  is_below, is_multiple, live_cells, naturals, never_change, never_check, never_run, paces, play,
+  play_all, plus,
+}
 
 // A list of these items in which every cell is still postponed.
 fn postponed(edit heap: LazyHeap<Int>, items: [Int]) -> Lazy {
@@ -79,11 +82,9 @@ test "an empty list can't be repeated" {
   expect heap.next(edit list) fails :depends_on_itself
 }
 
-fn explode(_n: Int) -> Int { panic("this was never needed") }
-
 test "nothing is computed before it's needed, even by a collection" {
   var heap = LazyHeap<Int>.new(each(paces))
-  var list = heap.iterate(1, explode), mapped = heap.map(heap.list([1]), explode)
+  var list = heap.iterate(1, never_change), mapped = heap.map(heap.list([1]), never_change)
   expect heap.next(edit list) == 1
   expect heap.next_lazy(edit mapped) is not none and heap.next(edit mapped) is none
   heap.collect()
@@ -92,7 +93,7 @@ test "nothing is computed before it's needed, even by a collection" {
 
 test "skipping computes the items of iterate, but not those of map" {
   var heap = LazyHeap<Int>.new(each(paces))
-  var list = heap.map(naturals(edit heap), explode)
+  var list = heap.map(naturals(edit heap), never_change)
   for _ in 0..3 { expect heap.next_lazy(edit list) is not none }
   expect heap.report().computations == 5  // Two of iterate and three of map.
 
@@ -103,20 +104,14 @@ test "skipping computes the items of iterate, but not those of map" {
   expect heap.get(second) == 1 and heap.report().computations == 6
 }
 
-fn explode_check(_n: Int) -> Bool { panic("this was never needed") }
-
-fn explode_build(edit _heap: LazyHeap<Int>, take _list: Lazy) -> Lazy {
-  panic("this was never needed")
-}
-
 test "a collection calls no function of any kind, even if its input is ready and it's selected" {
   var heap = LazyHeap<Int>.new(each(paces))
   waiting = [
-    heap.map(heap.list([1]), explode),
-    heap.filter(heap.list([1]), explode_check),
-    heap.span(heap.list([1]), explode_check),
-    heap.partition(heap.list([1]), explode_check),
-    heap.postpone(heap.list([1]), explode_build),
+    heap.map(heap.list([1]), never_change),
+    heap.filter(heap.list([1]), never_check),
+    heap.span(heap.list([1]), never_check),
+    heap.partition(heap.list([1]), never_check),
+    heap.postpone(heap.list([1]), never_run),
   ]
 
   for value in waiting { _ = heap.halves(heap.share(value)) }

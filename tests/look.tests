@@ -1,5 +1,5 @@
 import lazyheap { Lazy, LazyHeap }
-import ./helpers { live_cells, paces, play, play_all, plus, rotation }
+import ./helpers { live_cells, never_check, paces, play, play_all, plus, rotation, unchanged }
 
 // Looks, and checks that none of the report's figures has changed.
 fn look(edit heap: LazyHeap<Int>, list: Lazy, count: Int = 10) -> List<Int> {
@@ -57,11 +57,9 @@ test "a cycle's tracks repeat once its loop is closed" {
   expect heap.next(edit ahead) == 1 and look(edit heap, list, 7) == [1, 2, 3, 1, 2, 3, 1]
 }
 
-fn must_not_be_called(_track: Int) -> Bool { panic("the filter's test was called") }
-
 test "a look doesn't start a filter's search" {
   var heap = LazyHeap<Int>.new(each(paces))
-  list = heap.cons(heap.item(7), heap.filter(rotation(edit heap), must_not_be_called))
+  list = heap.cons(heap.item(7), heap.filter(rotation(edit heap), never_check))
   expect look(edit heap, list) == [7]
 }
 
@@ -85,8 +83,6 @@ test "a look stops at a value of the wrong kind" {
   expect look(edit heap, pair) == [] and look(edit heap, bad_selection) == []
   expect look(edit heap, bad_tail) == [7]
 }
-
-fn unchanged(edit _heap: LazyHeap<Int>, take value: Lazy) -> Lazy { value }
 
 test "a look doesn't run a postponed function, and shows its result once it has run" {
   var heap = LazyHeap<Int>.new(each(paces))

@@ -1,5 +1,5 @@
 import lazyheap { Lazy, LazyHeap }
-import ./helpers { is_below, named, naturals, paces, play, plus }
+import ./helpers { is_below, named, naturals, paces, play, plus, unchanged }
 
 // The name of every handle, in order.
 fn names_in(edit heap: LazyHeap<Int>) -> List<Text> {
@@ -32,8 +32,6 @@ test "naming a handle takes no cells, and makes no collection" {
   heap.set_name(list, "tracks")
   expect heap.report() == before
 }
-
-fn unchanged(edit _heap: LazyHeap<Int>, take value: Lazy) -> Lazy { value }
 
 type OfOne = first | second | cycle | map | filter | split_at | span | partition | postpone
 

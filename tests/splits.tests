@@ -1,7 +1,7 @@
 // A split at n is complete once its nth entry is computed, and no sooner.
 
 import lazyheap { Lazy, LazyHeap }
-import ./helpers { count_to, live_cells, paces, play, play_all, rotation }
+import ./helpers { count_to, live_cells, never_run, paces, play, play_all, rotation }
 
 test "the first ten tracks don't keep the later ones alive" {
   var heap = LazyHeap<Int>.new()
@@ -42,8 +42,6 @@ test "a split at 0 is complete at once" {
   (show, rest) = heap.halves(heap.split_at(heap.list([1, 2, 3, 4, 5]), 0))
   expect heap.coming_up(rest, 10) == [1, 2, 3, 4, 5] and play_all(edit heap, show) == []
 }
-
-fn never_run(edit _heap: LazyHeap<Int>, take _list: Lazy) -> Lazy { panic("the function ran") }
 
 test "completing a split computes no entry after its last" {
   var heap = LazyHeap<Int>.new(each(paces))
