@@ -1,5 +1,6 @@
+// The tests that have to see a heap's private fields. The others are in tests/.
+
 import random
-import sim
 import ./tests/helpers { has_room, plus }
 
 test "a function is dropped with the last work that uses it" {
@@ -37,14 +38,6 @@ test "both spaces and the evaluator's stack are kept while they're needed, and t
   expect not has_room(edit heap.cells, 100)
   expect not has_room(edit heap.spare, 100)
   expect not has_room(edit heap.stack, 100)
-}
-
-test "a collection frees the table of a crowd of handles that has come and gone" {
-  var heap = LazyHeap<Int>.new()
-  item = heap.item(0)
-  for handle in take List.filled_by(50_000, _ => heap.share(item)) { heap.release(handle) }
-  heap.collect()
-  expect sim.bytes_allocated(() => for _ in 0..1000 { _ = heap.share(item) }) > 0
 }
 
 test "memory that only ever held garbage is given back too" {

@@ -2,6 +2,7 @@
 // of handles is no larger than it has to be.
 
 import lazyheap { Lazy, LazyHeap }
+import sim
 import ./helpers { named, outcome_of, paces, play, plus, rotation }
 
 const refusal = "the handle has been released, or belongs to another heap"
@@ -131,4 +132,31 @@ test "a handle that's made after a crowd has gone doesn't keep the crowd's table
   heap.collect()
   expect heap.report().handles == 2 and heap.report().handle_slots < 1000
   expect heap.next(edit tracks) == 1001
+}
+
+test "released handles don't slow the pace, whichever handle is kept" {
+  var heap = LazyHeap<Int>.new()
+  var handles = List.filled_by(50_000, n => heap.item(n))
+  n = each(20, 49_999)
+  kept = handles.remove(n)
+  for handle in take handles { heap.release(handle) }
+  heap.collect()
+  expect heap.report().handles == 1 and heap.report().handle_slots == n + 1
+
+  for _ in 0..100_000 {
+    heap.release(heap.item(0))
+    expect heap.report().used_cells <= 8193
+  }
+
+  expect heap.get(kept) == n
+  heap.release(kept)
+  expect heap.report().handle_slots == 16
+}
+
+test "a collection frees the table of a crowd of handles that has come and gone" {
+  var heap = LazyHeap<Int>.new()
+  item = heap.item(0)
+  for handle in take List.filled_by(50_000, _ => heap.share(item)) { heap.release(handle) }
+  heap.collect()
+  expect sim.bytes_allocated(() => for _ in 0..1000 { _ = heap.share(item) }) > 0
 }

@@ -1,4 +1,6 @@
-import lazyheap { LazyHeap, Pace, Problem, Report }
+// Plain values, failures and the report.
+
+import lazyheap { LazyHeap, Problem, Report }
 import ./helpers { live_cells, paces, play, play_all, rotation }
 
 test "a list gives back its items" (items: List<Int>) {
@@ -75,40 +77,6 @@ test "only a collection measures the peak, so it misses what came and went in be
   expect live_cells(edit heap) == 3 and heap.report().peak_live_cells == 3
 }
 
-test "each pace collects when it says" {
-  (pace, collections) = each((Pace.manual, 0), (Pace.automatic, 2), (Pace.every(1000), 20))
-  var heap = LazyHeap<Int>.new(pace)
-  for n in 0..20_000 { heap.release(heap.item(n)) }
-  expect heap.report().collections == collections
-}
-
-test "a fixed pace counts only new cells, however many are alive" {
-  var heap = LazyHeap<Int>.new(:every(100))
-  _ = heap.list(List.filled(1000, 0))
-  for n in 0..1000 { heap.release(heap.item(n)) }
-  expect heap.report().collections == 11
-}
-
-test "the automatic pace collects less often as the live heap grows" {
-  var heap = LazyHeap<Int>.new()
-  var list = heap.empty()
-  for n in 0..100_000 { list = heap.cons(heap.item(n), list) }
-  expect heap.report().collections == 3
-}
-
-test "the automatic pace collects less often while there are many handles to visit" {
-  var heap = LazyHeap<Int>.new()
-  item = heap.item(0)
-  for _ in 0..50_000 { _ = heap.share(item) }
-  heap.collect()
-
-  // It allows twice the one live cell and the 50,001 handles.
-  for n in 1..2 * 50_002 { heap.release(heap.item(n)) }
-  expect heap.report().collections == 1
-  heap.release(heap.item(0))
-  expect heap.report().collections == 2
-}
-
 test "the report adds up what all the collections have done" {
   var heap = LazyHeap<Int>.new(:manual)
   for round in 1..=3 {
@@ -130,23 +98,4 @@ test "the report adds up what all the collections have done" {
 
     for selection in take selections { heap.release(selection) }
   }
-}
-
-test "released handles don't slow the pace, whichever handle is kept" {
-  var heap = LazyHeap<Int>.new()
-  var handles = List.filled_by(50_000, n => heap.item(n))
-  n = each(20, 49_999)
-  kept = handles.remove(n)
-  for handle in take handles { heap.release(handle) }
-  heap.collect()
-  expect heap.report().handles == 1 and heap.report().handle_slots == n + 1
-
-  for _ in 0..100_000 {
-    heap.release(heap.item(0))
-    expect heap.report().used_cells <= 8193
-  }
-
-  expect heap.get(kept) == n
-  heap.release(kept)
-  expect heap.report().handle_slots == 16
 }

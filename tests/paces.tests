@@ -1,7 +1,49 @@
-// How many played tracks can wait for a collection.
+// When a heap collects by itself, and how many played tracks can wait for that.
 
-import lazyheap { Lazy, LazyHeap, Report }
-import ./helpers { play_all, plus, rotation }
+import lazyheap { Lazy, LazyHeap, Pace, Report }
+import ./helpers { count_to, paces, play_all, plus, rotation }
+
+test "each pace collects when it says" {
+  (pace, collections) = each((Pace.manual, 0), (Pace.automatic, 2), (Pace.every(1000), 20))
+  var heap = LazyHeap<Int>.new(pace)
+  for n in 0..20_000 { heap.release(heap.item(n)) }
+  expect heap.report().collections == collections
+}
+
+test "a fixed pace counts only new cells, however many are alive" {
+  var heap = LazyHeap<Int>.new(:every(100))
+  _ = heap.list(List.filled(1000, 0))
+  for n in 0..1000 { heap.release(heap.item(n)) }
+  expect heap.report().collections == 11
+}
+
+test "the automatic pace collects less often as the live heap grows" {
+  var heap = LazyHeap<Int>.new()
+  var list = heap.empty()
+  for n in 0..100_000 { list = heap.cons(heap.item(n), list) }
+  expect heap.report().collections == 3
+}
+
+test "the automatic pace collects less often while there are many handles to visit" {
+  var heap = LazyHeap<Int>.new()
+  item = heap.item(0)
+  for _ in 0..50_000 { _ = heap.share(item) }
+  heap.collect()
+
+  // It allows twice the one live cell and the 50,001 handles.
+  for n in 1..2 * 50_002 { heap.release(heap.item(n)) }
+  expect heap.report().collections == 1
+  heap.release(heap.item(0))
+  expect heap.report().collections == 2
+}
+
+test "playing what's already computed starts no collection, at any pace" {
+  var heap = LazyHeap<Int>.new(each(paces))
+  list = heap.list(count_to(10_000))
+  before = heap.report()
+  expect play_all(edit heap, list) == count_to(10_000)
+  expect heap.report().collections == before.collections and heap.report().used_cells == 20_001
+}
 
 // The limit that README.md gives for the default pace, from the report just after a collection.
 fn stated_limit(report: Report) -> Int { 8192 + 3 * (report.live_cells + report.handles) }
