@@ -12,6 +12,21 @@ import ./programs/plain { code_of }
 import ./programs/run_heap { run }
 import ./programs/run_plain { run_plain }
 
+// Cuts a program short before any read that might never end. Returns those steps, and what every
+// run of them has to give: the plain version's items and failures, and the computations of a heap
+// that never collects.
+fn prepare(program: [Step]) -> (List<Step>, (List<Text>, Int)) {
+  (expected, size) = run_plain(program)
+  steps = copy program[..size]
+  (heard, computations) = run_uncollected(steps)
+  expect heard == expected
+  (steps, (expected, computations))
+}
+
+fn run_uncollected(steps: [Step]) -> (List<Text>, Int) {
+  run<Int>(steps.filter(step => step is not :collect), :manual)
+}
+
 test "a program gives the same items, for the same work, whenever collections happen" (seed: u32) {
   check_against_plain(random_program(seed))
 }
@@ -19,39 +34,32 @@ test "a program gives the same items, for the same work, whenever collections ha
 test "so does a program that's mostly joins" (seed: u32) { check_against_plain(random_joins(seed)) }
 
 fn check_against_plain(program: [Step]) {
-  (expected, size) = run_plain(program)
-  steps = program[..size]
-  (heard, computations) = run<Int>(steps.filter(step => step is not :collect), :manual)
-  expect heard == expected
+  (steps, expected) = prepare(program)
   for pace in paces {
-    expect run<Int>(steps, pace) == (expected, computations)
-    expect run<Title>(steps, pace) == (expected, computations)
-    expect run<Int>(steps, pace, performs_selections: false) == (expected, computations)
+    expect run<Int>(steps, pace) == expected
+    expect run<Title>(steps, pace) == expected
+    expect run<Int>(steps, pace, performs_selections: false) == expected
   }
 }
 
 test "names and accounts change nothing that a program gives, and each account is true" (
   seed: u32,
 ) {
-  program = random_program(seed)
-  (expected, size) = run_plain(program)
-  (_, computations) = run<Int>(program[..size].filter(step => step is not :collect), :manual)
-  steps = with_accounts(program[..size], seed)
+  (program, expected) = prepare(random_program(seed))
+  steps = with_accounts(program, seed)
   for pace in paces {
-    expect run<Int>(steps, pace) == (expected, computations)
-    expect run<Title>(steps, pace, performs_selections: false) == (expected, computations)
+    expect run<Int>(steps, pace) == expected
+    expect run<Title>(steps, pace, performs_selections: false) == expected
   }
 }
 
 test "a look shows just what can be played with no computing, and changes nothing" (seed: u32) {
-  program = random_program(seed)
-  (expected, size) = run_plain(program)
-  (_, computations) = run<Int>(program[..size].filter(step => step is not :collect), :manual)
-  steps = with_looks(program[..size], seed)
-  expect run<Int>(steps.filter(step => step is not :collect), :manual) == (expected, computations)
+  (program, expected) = prepare(random_program(seed))
+  steps = with_looks(program, seed)
+  expect run_uncollected(steps) == expected
   for pace in paces {
-    expect run<Int>(steps, pace) == (expected, computations)
-    expect run<Title>(steps, pace, performs_selections: false) == (expected, computations)
+    expect run<Int>(steps, pace) == expected
+    expect run<Title>(steps, pace, performs_selections: false) == expected
   }
 }
 

@@ -2,7 +2,7 @@
 
 import lazyheap { Lazy, LazyHeap }
 import ./items { Numbered }
-import ./read { read_value }
+import ./read { play_one }
 
 // Checks that what a look shows is then played with no computing, and that it shows all that a look
 // at one item at a time does.
@@ -25,7 +25,7 @@ pub fn look_and_play<Item: Owned + Copy + Numbered>(
 ) -> Text {
   shown = heap.coming_up(list, 1).map(item => item.number())
   before = heap.report().computations
-  outcome = read_value(edit heap, edit list, :play(0)) catch problem { Text(problem.name) }
+  outcome = play_one(edit heap, edit list)
   if outcome.to_int() is some(number) and heap.report().computations == before {
     expect shown == [number]
   } else {

@@ -59,16 +59,16 @@ pub fn random_program(seed: Int) -> List<Step> {
     match rng.below(14) {
       0..=3 => {
         lists.push(count)
-        steps.push(:make((of_lists + of_own + of_both + of_both)[rng.below(16)]))
+        steps.push(:make(one_of(edit rng, of_lists + of_own + of_both + of_both)))
       }
       4..=5 => {
         pairs.push(count)
-        steps.push(:make((of_pairs + of_nested)[rng.below(9)]))
+        steps.push(:make(one_of(edit rng, of_pairs + of_nested)))
       }
-      6..=8 => steps.push(others[rng.below(others.size)])
+      6..=8 => steps.push(one_of(edit rng, others))
       9 => {
         lists.push(count)
-        steps.push(:make(of_rare[rng.below(of_rare.size)]))
+        steps.push(:make(one_of(edit rng, of_rare)))
       }
       10 => steps.extend(List.filled(1 + n, if n % 2 == 0 { Step.skip(a) } else { :peek(a) }))
       else => steps.extend(List.filled(1 + n, Step.play(a)))
@@ -87,7 +87,7 @@ pub fn random_joins(seed: Int) -> List<Step> {
     step: Step = match rng.below(10) {
       0..=3 => :make(:append(newest, b))
       4 => :make(:append(a, newest))
-      5..=6 => :make(parts[rng.below(parts.size)])
+      5..=6 => :make(one_of(edit rng, parts))
       7 => :define(a)
       else => :play(if rng.below(2) == 0 { newest } else { a })
     }
@@ -98,6 +98,8 @@ pub fn random_joins(seed: Int) -> List<Step> {
 
   steps
 }
+
+fn one_of<T: Copy>(edit rng: random.Rng, choices: [T]) -> T { choices[rng.below(choices.size)] }
 
 // This is usually one of the newest values of the right kind.
 fn pick(edit rng: random.Rng, suitable: [Int], count: Int) -> Int {

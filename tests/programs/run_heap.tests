@@ -6,7 +6,7 @@ import ./check_looks { check_look, look_and_play }
 import ./draw { Make, Step }
 import ./items { Numbered }
 import ./plain { code_of }
-import ./read { read_value }
+import ./read { play_one, skip_one }
 
 // Returns what each read gave, and how many computations that took.
 pub fn run<Item: Owned + Copy + Numbered>(
@@ -35,9 +35,9 @@ pub fn run<Item: Owned + Copy + Numbered>(
       :account => _ = checked_account(edit heap)
       :look(a) => check_look(edit heap, values[a])
       :look_and_play(a) => heard.push(look_and_play(edit heap, edit values[a]))
-      :play(a) | :skip(a) | :peek(a) => {
-        heard.push(read_value(edit heap, edit values[a], step) catch problem { Text(problem.name) })
-      }
+      :play(a) => heard.push(play_one(edit heap, edit values[a]))
+      :skip(a) => heard.push(skip_one(edit heap, edit values[a], peeks: false))
+      :peek(a) => heard.push(skip_one(edit heap, edit values[a], peeks: true))
     }
   }
 
