@@ -1,6 +1,7 @@
 // Times the account on large heaps with many names, and checks what it says.
 
 import lazyheap { Account, AccountLine, Backlog, Lazy, LazyHeap }
+import ./helpers { measure, skip, time_limit }
 
 const item_count = 1_000_000
 const name_count = 100_000
@@ -15,7 +16,7 @@ fn build(edit heap: LazyHeap<Int>, load: Load) {
   var value = heap.list(List.filled_by(item_count, n => n))
   if load is :ring {
     value = heap.cycle(value)
-    for _ in 0..=item_count { _ = heap.next(edit value) }
+    skip(edit heap, edit value, item_count + 1)
   }
 
   for n in reverse 0..name_count {
@@ -57,17 +58,14 @@ fn expected(load: Load) -> Account {
   }
 }
 
-fn measure(load: Load) {
-  start = Clock.monotonic()
+fn take_account(load: Load) -> Text {
   var heap = LazyHeap<Int>.new()
   build(edit heap, load)
-  built = Clock.monotonic()
+  start = Clock.monotonic()
   account = heap.account()
-  end = Clock.monotonic()
+  time = Clock.monotonic() - start
   if account != expected(load) { panic("the account of {load.name} is wrong") }
-  Console.print(
-    "{load.name}: {(end - built).ms()} ms for the account, {(end - start).ms()} ms in all"
-  )
+  "{time.ms()} ms for the account"
 }
 
 // Gives one handle a million long names, for its caller to measure the memory.
@@ -80,7 +78,7 @@ fn rename() {
 
 fn main() -> u8 {
   match Env.args() {
-    [] => for load in Load.all { measure(load) }
+    [] => for load in Load.all { measure(load.name, time_limit, () => take_account(load)) }
     ["rename"] => rename()
     else => {
       Log.line("usage: accounts [rename]")

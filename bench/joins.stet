@@ -1,6 +1,7 @@
 // Times playlists that are built by many joins, and checks every track.
 
 import lazyheap { Lazy, LazyHeap }
+import ./helpers { count_to, measure, time_limit }
 
 // Albums are added to a playlist's end or to its front, or requests to a queue that's playing.
 type Load = end | front | queue
@@ -12,7 +13,7 @@ fn check_next(edit heap: LazyHeap<Int>, edit list: Lazy, track: Int?) {
 fn play_albums(edit heap: LazyHeap<Int>, adds_to_end: Bool) {
   var playlist = heap.empty()
   for _ in 0..10_000 {
-    album = heap.list(List.filled_by(100, n => n + 1))
+    album = heap.list(count_to(100))
     playlist = if adds_to_end { heap.append(playlist, album) } else { heap.append(album, playlist) }
   }
 
@@ -29,17 +30,16 @@ fn play_queue(edit heap: LazyHeap<Int>) {
   }
 }
 
-fn main() {
-  for load in Load.all {
-    start = Clock.monotonic()
-    var heap = LazyHeap<Int>.new()
-    match load {
-      :end | :front => play_albums(edit heap, adds_to_end: load is :end)
-      :queue => play_queue(edit heap)
-    }
-
-    Console.print(
-      "{load.name}: {heap.report().computations} computations, {(Clock.monotonic() - start).ms()} ms in all"
-    )
+fn play(load: Load) -> Text {
+  var heap = LazyHeap<Int>.new()
+  match load {
+    :end | :front => play_albums(edit heap, adds_to_end: load is :end)
+    :queue => play_queue(edit heap)
   }
+
+  "{heap.report().computations} computations"
+}
+
+fn main() {
+  for load in Load.all { measure(load.name, time_limit, () => play(load)) }
 }

@@ -1,8 +1,9 @@
-// Times the heap on long playlists and large live heaps. The argument is how many items to use.
+// Times the heap on long playlists and large live heaps, and checks each item, and that the live
+// heap stays as small as it is for a short playlist. The argument is how many items to use.
 
 import lazyheap { Lazy, LazyHeap }
+import ./helpers { check_below, measure, plus_one }
 
-fn plus_one(n: Int) -> Int { n + 1 }
 fn is_even(n: Int) -> Bool { n % 2 == 0 }
 
 type Load = marathon | alternation | pipeline | archive | chain
@@ -37,7 +38,7 @@ fn build(edit heap: LazyHeap<Int>, load: Load, count: Size) -> Lazy {
   }
 }
 
-fn measure(load: Load, count: Size) {
+fn play(load: Load, count: Size) -> Text {
   start = Clock.monotonic()
   var heap = LazyHeap<Int>.new(if load is :chain { :manual } else { :automatic })
   var list = build(edit heap, load, count)
@@ -47,15 +48,15 @@ fn measure(load: Load, count: Size) {
 
   nanoseconds = F64((Clock.monotonic() - start).micros()) * 1000.0 / F64(count)
   report = heap.report()
-  Console.print(
-    "{load.name}: {nanoseconds.to_fixed(1)} ns an item, {report.collections} collections, peak of {report.peak_live_cells} live cells"
-  )
+  peak = report.peak_live_cells
+  if load is not :archive { check_below("{load.name}'s live cells", peak, 17) }
+  "{nanoseconds.to_fixed(1)} ns an item, {report.collections} collections, peak of {peak} live cells"
 }
 
 fn main() -> u8 {
   args = Env.args()
   if args is [text] and text.to_int() is some(count) and 1 <= count <= 100_000_000 {
-    for load in Load.all { measure(load, count) }
+    for load in Load.all { measure(load.name, load: () => play(load, count)) }
     return 0
   }
 

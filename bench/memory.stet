@@ -1,15 +1,10 @@
-// Checks what a heap keeps, at sizes that are too large for the ordinary tests.
+// Times heaps that have had millions of tracks or handles, and checks what they keep.
 
 import lazyheap { Lazy, LazyHeap }
-
-fn plus_one(n: Int) -> Int { n + 1 }
-
-fn skip(edit heap: LazyHeap<Int>, edit list: Lazy, count: Int) {
-  for _ in 0..count { _ = heap.next(edit list) }
-}
+import ./helpers { check_below, measure, plus_one, skip }
 
 // Keeps a rotation's first few tracks while ten million are played.
-fn keep_first(count: Size, is_played_itself: Bool) {
+fn keep_first(count: Size, is_played_itself: Bool) -> Text {
   var heap = LazyHeap<Int>.new()
   var tracks = heap.iterate(1, plus_one)
   var top = heap.first(heap.split_at(heap.share(tracks), count))
@@ -21,8 +16,7 @@ fn keep_first(count: Size, is_played_itself: Bool) {
   skip(edit heap, edit tracks, 10_000_000)
   heap.collect()
   live_cells = heap.report().live_cells
-  Console.print("a split at {count}: {live_cells} live cells")
-  if live_cells >= 100 { panic("the first part keeps later tracks") }
+  check_below("the first part's live cells", live_cells, 100)
 
   left = if is_played_itself { 0 } else { count }
   for n in 1..=left {
@@ -30,14 +24,16 @@ fn keep_first(count: Size, is_played_itself: Bool) {
   }
 
   if heap.next(edit top) is not none { panic("the first part doesn't end") }
+  "{live_cells} live cells"
 }
 
 // Counts the tracks that a rotation plays between collections, beside a list of other items.
-fn wait_beside(item_count: Size) {
+fn wait_beside(item_count: Size) -> Text {
   var heap = LazyHeap<Int>.new()
   _ = heap.list(List.filled(item_count, 0))
   var tracks = heap.iterate(1, plus_one)
   heap.collect()
+  var figures = List<Text>()
   for _ in 0..2 {
     last = heap.report()
     limit = 8192 + 3 * (last.live_cells + last.handles)
@@ -48,12 +44,14 @@ fn wait_beside(item_count: Size) {
       if waiting > limit { panic("more tracks wait than README.md says") }
     }
 
-    Console.print("beside {item_count} items: {waiting} tracks waited, with a limit of {limit}")
+    figures.push("{waiting} tracks waited of the {limit} that may")
   }
+
+  figures.join(", and then ")
 }
 
 // Makes a rotation once five million handles have come and gone, apart from the last.
-fn outlast_crowd(name: Str, collects: Bool) {
+fn outlast_crowd(name: Str, collects: Bool) -> Text {
   var heap = LazyHeap<Int>.new()
   list = heap.list([1, 2, 3])
   heap.set_name(list, name)
@@ -68,17 +66,22 @@ fn outlast_crowd(name: Str, collects: Bool) {
   skip(edit heap, edit tracks, 1_000_000)
   heap.collect()
   report = heap.report()
-  Console.print("after a crowd: {report.handles} handles in {report.handle_slots} slots")
-  if report.handles != 2 or report.handle_slots >= 1000 { panic("the crowd's table is kept") }
+  check_below("the slots after a crowd", report.handle_slots, 1000)
+  if report.handles != 2 { panic("the count of handles is wrong") }
   if heap.next(edit tracks) != 1_000_001 { panic("the rotation lost its place") }
+  "{report.handles} handles in {report.handle_slots} slots"
 }
 
 fn main() {
-  keep_first(10, is_played_itself: false)
-  keep_first(10, is_played_itself: true)
-  keep_first(0, is_played_itself: false)
-  for item_count in [0, 10_000, 1_000_000] { wait_beside(item_count) }
-  outlast_crowd("", collects: true)
-  outlast_crowd("archive", collects: true)
-  outlast_crowd("", collects: false)
+  for (count, is_played_itself) in [(10, false), (10, true), (0, false)] {
+    measure("a split at {count}", load: () => keep_first(count, is_played_itself))
+  }
+
+  for item_count in [0, 10_000, 1_000_000] {
+    measure("beside {item_count} items", load: () => wait_beside(item_count))
+  }
+
+  for (name, collects) in [("", true), ("archive", true), ("", false)] {
+    measure("after a crowd", load: () => outlast_crowd(name, collects))
+  }
 }

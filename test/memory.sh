@@ -1,5 +1,5 @@
 #!/bin/sh
-# Checks what large heaps keep, in an optimized build. The program panics if one keeps too much.
+# Checks what large heaps keep, in an optimized build.
 set -e
 
 program=tmp/memory-under-test
