@@ -430,6 +430,8 @@ fn next_limit(pace: Pace, live_cells: Size, root_count: Size) -> Int {
 // operation takes its inputs this way, and only has to say which cell holds their addresses. This
 // may collect once that cell is made.
 inline fn LazyHeap.derive(edit self, take input: Lazy, cell_of: fn(Address) -> Cell<Item>) -> Lazy {
+  proved require every at: Address { may_be_derived(cell_of(at)) }
+
   // Giving up a handle forgets its name, so the name is read first.
   name = @roots.name_of(input.root)
   cell = cell_of(@give_up(input))
@@ -443,9 +445,18 @@ inline fn LazyHeap.derive_from_two(
   take other: Lazy,
   cell_of: fn(Address, Address) -> Cell<Item>,
 ) -> Lazy {
+  proved require every a: Address {
+    every b: Address { may_be_derived(cell_of(a, b)) }
+  }
+
   name = @roots.name_of(one.root) else @roots.name_of(other.root)
   cell = cell_of(@give_up(one), @give_up(other))
   @with_name(@hold(allocate(edit @cells, cell)), name)
+}
+
+// Only `point` may make a finished placeholder, and only `store` a function's cell.
+spec fn may_be_derived<Item: Owned>(cell: Cell<Item>) -> Bool {
+  is_direct(cell) and cell is not :function(_)
 }
 
 // Passes a name on from a handle that isn't being used up.
