@@ -81,7 +81,15 @@ fn LazyHeap.reach(edit self, address: Address) -> Address? {
 // It performs the others, and doesn't just read through them. A chain of them grows until the next
 // collection, which is further off in a larger heap, and every look would have to walk all of it.
 inline fn LazyHeap.perform_selections(edit self, address: Address) -> Address {
-  spec before = seen_through(@cells)
+  spec before = seen_through(old @cells)
+  spec older = (old @stack).size
+  claim terminates
+  claim @is_same_below_started_work(old self) and before.may_become_in_look(@cells, @stack[older..])
+  claim match before.value_at(address) {
+    some(value) => @stack.size == older and result == value
+    none => @stack.size > older or @cells.get(result) is not some(:item(_) | :cons(_, _))
+  }
+
   depth = @stack.size
   var next = address
   loop {
@@ -119,6 +127,7 @@ inline fn LazyHeap.perform_selections(edit self, address: Address) -> Address {
 // A selection that has to go on waiting may have a source that the look has just performed.
 inline fn LazyHeap.shorten_sources(edit self, depth: Size, before: ProofOnly<Snapshot<Item>>) {
   proved require depth <= @stack.size and before.may_become_in_look(@cells, @stack[depth..])
+  claim @differs_only_in_cells(old self) and before.may_become_in_look(@cells, @stack[depth..])
 
   for n in depth..@stack.size {
     invariant @differs_only_in_cells(old self)
